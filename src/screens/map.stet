@@ -1,0 +1,51 @@
+// Draws the village from above. A spot is two cells wide, so that it looks square.
+import extra/term_ui as ui
+import extra/tui { Color, Frame, Style }
+import /src/day { Day }
+import /src/village { Place, Spot, Terrain }
+
+pub const columns = village.width * 2
+
+const wall_color = 137
+
+table look(terrain: Terrain) -> (Str, u8) {
+  :grass   => ("  ", 65)
+  :flowers => ("*,", 175)
+  :crops   => ("\"\"", 142)
+  :lane    => ("░░", 101)
+  :floor   => ("  ", 137)
+  :wall    => ("██", wall_color)
+  :tree    => ("♣♣", 34)
+  :water   => ("≈≈", 39)
+  :pump    => ("╓╴", 250)
+}
+
+pub fn draw(today: Day) {
+  ui.canvas(width: :fixed(columns), height: :fixed(village.height), (edit frame) => {
+    for y in 0..village.height {
+      for x in 0..village.width { draw_ground(edit frame, today, Spot { x, y }) }
+    }
+
+    for place in Place.all { draw_sign(edit frame, place) }
+    put(edit frame, today, today.comic, "@", Style { color: :numbered(226), bold: true })
+  })
+}
+
+// Whatever the comic can see and hear is lit.
+fn put(edit frame: Frame, today: Day, spot: Spot, text: Str, style: Style) {
+  background: Color = :numbered(if village.is_nearby(today.comic, spot) { 58 } else { 234 })
+  frame.put(spot.x * 2, spot.y, text, Style { ..style, background })
+}
+
+fn draw_ground(edit frame: Frame, today: Day, spot: Spot) {
+  (glyph, color) = look(spot.terrain())
+  put(edit frame, today, spot, glyph, Style { color: :numbered(color) })
+}
+
+// A sign goes on the side that has no door.
+fn draw_sign(edit frame: Frame, place: Place) {
+  sign = place.label
+  row = if place.top > village.height / 2 { place.top + place.rows } else { place.top - 1 }
+  style = Style { color: :numbered(16), background: :numbered(wall_color) }
+  frame.put(place.left * 2 + place.columns - sign.size / 2, row, sign, style)
+}
