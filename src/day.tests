@@ -10,3 +10,12 @@ test "the day stops at showtime" {
   today.walk(:north)
   expect today.is_over() and today.comic == Day.new().comic
 }
+
+test "residents reach each place in their routines within 40 minutes" {
+  var today = Day.new()
+  resident = each(Resident.all)
+  for stint, place in resident.routine {
+    while today.now < resident.stint_start(stint) + 40 { today.pass_minute() }
+    expect place.has(today.spot_of(resident))
+  }
+}

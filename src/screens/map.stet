@@ -2,6 +2,7 @@
 import extra/term_ui as ui
 import extra/tui { Color, Frame, Style }
 import /src/day { Day }
+import /src/people { Resident }
 import /src/village { Place, Spot, Terrain }
 
 pub const columns = village.width * 2
@@ -27,7 +28,7 @@ pub fn draw(today: Day) {
     }
 
     for place in Place.all { draw_sign(edit frame, place) }
-    put(edit frame, today, today.comic, "@", Style { color: :numbered(226), bold: true })
+    draw_people(edit frame, today)
   })
 }
 
@@ -48,4 +49,19 @@ fn draw_sign(edit frame: Frame, place: Place) {
   row = if place.top > village.height / 2 { place.top + place.rows } else { place.top - 1 }
   style = Style { color: :numbered(16), background: :numbered(wall_color) }
   frame.put(place.left * 2 + place.columns - sign.size / 2, row, sign, style)
+}
+
+// A spot has room for two marks, and the comic's always shows.
+fn draw_people(edit frame: Frame, today: Day) {
+  var marks = Map<Spot, Text>()
+  marks[today.comic] = "@"
+  for resident in Resident.all {
+    marks.get_or_insert(today.spot_of(resident), "").add(resident.initial())
+  }
+
+  for spot, text in marks {
+    put(edit frame, today, spot, text.first_bytes(2), Style { color: :numbered(231), bold: true })
+  }
+
+  put(edit frame, today, today.comic, "@", Style { color: :numbered(226), bold: true })
 }
