@@ -36,3 +36,13 @@ pub fn Resident.spot_at(self, place: Place) -> Spot {
   visitors = Resident.all.filter(other => other.routine.has(place))
   place.spots()[visitors.find(self) else panic("the place is in the resident's routine")]
 }
+
+pub type Person = comic | resident(Resident)
+
+// The player is the comic.
+pub fn Person.label(self) -> Str {
+  match self {
+    :comic => "you"
+    :resident(resident) => resident.label
+  }
+}

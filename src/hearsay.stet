@@ -1,0 +1,117 @@
+// Who knows what. There's one record of the day, which only grows, and what a person knows, how
+// often they've heard it and who they got it from are all read from that.
+import ./clock { Minute }
+import ./people { Person }
+import ./stories { Story }
+import ./village { Spot }
+
+pub type Source =
+  | sight
+  | told(Person)
+  | whispered(Person)
+  | joke  // The comic alluded to it on stage.
+
+// A story reached these people, all at once.
+pub data Event { story: Story, source: Source, audience: List<Person>, time: Minute, spot: Spot }
+
+pub fn Event.reaches(self, person: Person, story: Story) -> Bool {
+  @story == story and @audience.has(person)
+}
+
+pub fn Event.teller(self) -> Person? {
+  match @source {
+    :told(teller) | :whispered(teller) => teller
+    :sight | :joke => none
+  }
+}
+
+pub type Hearsay { pub readonly events: List<Event> = [] }
+  // Nobody passes on a story that they don't know, and nobody learns one from a joke.
+  claim every at in 0..@events.size { can_follow(@events, at, @events[at]) }
+
+spec fn knew(events: [Event], before: Int, person: Person, story: Story) -> Bool {
+  any at in 0..before { events[at].reaches(person, story) }
+}
+
+// Says whether `event` is possible after the first `count` of the events.
+pub spec fn can_follow(events: [Event], count: Int, event: Event) -> Bool {
+  match event.source {
+    :sight => true
+    :told(teller) | :whispered(teller) =>
+      knew(events, count, teller, event.story) and not event.audience.has(teller)
+    :joke => every listener in event.audience { knew(events, count, listener, event.story) }
+  }
+}
+
+pub fn Hearsay.new() -> Hearsay { Hearsay {} }
+
+pub fn Hearsay.knows(self, person: Person, story: Story) -> Bool {
+  @events.any(event => event.reaches(person, story))
+}
+
+// Seeing an incident isn't hearing about it.
+pub fn Hearsay.hearings(self, person: Person, story: Story) -> Size {
+  @events.count(event => event.source is not :sight and event.reaches(person, story))
+}
+
+pub fn Hearsay.record(edit self, event: Event) {
+  proved require can_follow(@events, @events.size, event)
+
+  claim @events == old @events + [event]
+
+  // Its audience learns the story, nobody else learns anything, and nobody forgets.
+  claim every person: Person, story: Story {
+    @knows(person, story)
+      == ((old self).knows(person, story) or story == event.story and event.audience.has(person))
+  }
+
+  // Each listener's count for this story goes up by one, and no other count moves.
+  claim every person: Person, story: Story {
+    is_heard = event.source is not :sight and story == event.story and event.audience.has(person)
+    @hearings(person, story) == (old self).hearings(person, story) + if is_heard { 1 } else { 0 }
+  }
+
+  @events.push(event)
+}
+
+// A person, and the position of the event from which they first learned a story.
+pub data Link { person: Person, at: Size }
+
+// Follows a story from someone who knows it, through each teller, back to an eyewitness.
+pub fn Hearsay.trail(self, person: Person, story: Story) -> List<Link> {
+  proved require @knows(person, story)
+
+  claim never panics
+  claim terminates
+  claim result.size > 0 and result[0].person == person
+  claim every link in result { @is_first(link, story) }
+  claim every i in 1..result.size { @events[result[i - 1].at].teller() == result[i].person }
+  claim @events[result[result.size - 1].at].source is :sight
+
+  var link = @first_link(person, story), links: List<Link> = [link]
+  while @events[link.at].teller() is some(teller) {
+    invariant links.last() == link and @is_first(link, story)
+    invariant every i in 1..links.size { @events[links[i - 1].at].teller() == links[i].person }
+    decreases link.at
+
+    link = @first_link(teller, story)
+    links.push(link)
+  }
+
+  links
+}
+
+pub spec fn Hearsay.is_first(self, link: Link, story: Story) -> Bool {
+  link.at < @events.size
+    and @events[link.at].reaches(link.person, story)
+    and not knew(@events, link.at, link.person, story)
+}
+
+fn Hearsay.first_link(self, person: Person, story: Story) -> Link {
+  proved require @knows(person, story)
+
+  claim result.person == person and @is_first(result, story)
+
+  at = @events.find_where(event => event.reaches(person, story)) else panic("they know the story")
+  Link { person, at }
+}
