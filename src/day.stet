@@ -1,24 +1,62 @@
 // One day in the village. Time passes only when the comic does something.
+import random { Rng }
 import ./clock { Minute }
-import ./people { Resident }
+import ./hearsay { Event, Hearsay }
+import ./mishaps { Mishap }
+import ./people { Person, Resident }
 import ./village { Direction, Spot }
+
+// The comic senses a mishap this many minutes ahead.
+const hunch_minutes = 30
 
 type Walker { spot: Spot, route: Deque<Spot> }
 
-pub type Day { pub readonly now: Minute, pub readonly comic: Spot, walkers: Map<Resident, Walker> }
+pub type Day {
+  pub readonly now: Minute,
+  pub readonly comic: Spot,
+  pub readonly talk: Hearsay,
+  walkers: Map<Resident, Walker>,
+  planned: List<Mishap>,
+  rng: Rng,
+}
 
-pub fn Day.new() -> Day {
+pub fn Day.new(seed: u64) -> Day {
+  var rng = random.new(seed)
+  planned = mishaps.plan(edit rng)
   walkers = Map.of(Resident.all, resident => {
     (resident, Walker { spot: resident.spot_at(resident.routine[0]), route: Deque() })
   })
 
-  Day { now: clock.morning, comic: Spot { x: 13, y: 10 }, walkers }
+  Day {
+    now: clock.morning,
+    comic: Spot { x: 13, y: 10 },
+    talk: Hearsay.new(),
+    walkers,
+    planned,
+    rng,
+  }
 }
 
 pub fn Day.spot_of(self, resident: Resident) -> Spot { @walkers[resident].spot }
 
 pub fn Day.residents_near(self, spot: Spot) -> List<Resident> {
   Resident.all.filter(resident => village.is_nearby(spot, @spot_of(resident)))
+}
+
+pub fn Day.position(self, person: Person) -> Spot {
+  match person {
+    :comic => @comic
+    :resident(resident) => @spot_of(resident)
+  }
+}
+
+fn Day.people_near(self, spot: Spot) -> List<Person> {
+  people.everyone.filter(person => village.is_nearby(spot, @position(person)))
+}
+
+// Returns the mishaps that the comic can feel coming, the soonest first.
+pub fn Day.hunches(self) -> List<Mishap> {
+  @planned.filter(mishap => @now < mishap.time <= @now + hunch_minutes)
 }
 
 pub fn Day.is_over(self) -> Bool { @now == clock.showtime }
@@ -35,6 +73,13 @@ pub fn Day.pass_minute(edit self) {
   if @is_over() { return }
   @now += 1
   @follow_routines()
+  for mishap in @planned.filter(each => each.time == @now) { @befall(mishap) }
+}
+
+fn Day.befall(edit self, mishap: Mishap) {
+  spot = @spot_of(mishap.story.victim)
+  audience = @people_near(spot)
+  @talk.record(Event { story: mishap.story, source: :sight, audience, time: @now, spot })
 }
 
 fn Day.follow_routines(edit self) {

@@ -10,7 +10,14 @@ import ./day { Day }
 import ./view
 
 // Wander a village collecting incidents for tonight's comedy act.
-data Options is cli.Cli {}
+data Options {
+  day: u64?,  // play day number N, which always has the same mishaps
+}
+
+Options is cli.Cli
+
+// A day that's chosen at random has a number that's short enough to pass on to a friend.
+const random_days = 100_000
 
 // How long the program has to finish after a signal such as SIGTERM.
 const time_to_stop = 5s
@@ -29,8 +36,8 @@ fn run_on_screen(edit today: Day) -> ui.Ending {
 }
 
 fn main() -> u8 {
-  _ = cli.read<Options>("you-had-to-be-there") catch e { return cli.report(e) }
-  var today = Day.new()
+  options = cli.read<Options>("you-had-to-be-there") catch e { return cli.report(e) }
+  var today = Day.new(options.day else u64(Random.below(random_days)))
   ending = run_on_screen(edit today) catch e {
     return io.report(1, "you-had-to-be-there: can't use the terminal: {e}")
   }

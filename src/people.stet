@@ -19,7 +19,7 @@ pub table Resident | label: Str | job: Str       | routine: [Place; 5] {
   len              | "Len"      | "angler"       | [:pond, :tavern, :pond, :post_office, :forge]
 }
 
-pub const stint_minutes = 120
+const stint_minutes = 120
 
 pub fn Resident.initial(self) -> Str { @label.first_bytes(1) }
 
@@ -38,6 +38,8 @@ pub fn Resident.spot_at(self, place: Place) -> Spot {
 }
 
 pub type Person = comic | resident(Resident)
+
+pub const everyone: List<Person> = Resident.all.map(one => Person.resident(one)) + [Person.comic]
 
 // The player is the comic.
 pub fn Person.label(self) -> Str {

@@ -1,6 +1,6 @@
 // Returns the text on the screen after these keys are typed.
 fn screen_after(keys: Str) -> Text {
-  var today = Day.new(), session = ui.Session.new((80, 24))
+  var today = Day.new(1), session = ui.Session.new((80, 24))
   session.send_keys(keys)
   frame = session.render((edit provider) => with ui.View = edit provider { draw(edit today) })
   frame.text()

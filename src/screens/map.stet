@@ -27,7 +27,7 @@ pub fn draw(today: Day) {
       for x in 0..village.width { draw_ground(edit frame, today, Spot { x, y }) }
     }
 
-    for place in Place.all { draw_sign(edit frame, place) }
+    for place in Place.all { draw_sign(edit frame, today, place) }
     draw_people(edit frame, today)
   })
 }
@@ -43,11 +43,16 @@ fn draw_ground(edit frame: Frame, today: Day, spot: Spot) {
   put(edit frame, today, spot, glyph, Style { color: :numbered(color) })
 }
 
-// A sign goes on the side that has no door.
-fn draw_sign(edit frame: Frame, place: Place) {
+// A sign goes on the side that has no door. It turns red when trouble is brewing there.
+fn draw_sign(edit frame: Frame, today: Day, place: Place) {
   sign = place.label
   row = if place.top > village.height / 2 { place.top + place.rows } else { place.top - 1 }
-  style = Style { color: :numbered(16), background: :numbered(wall_color) }
+  style = if today.hunches().any(hunch => hunch.story.place == place) {
+    Style { color: :numbered(231), background: :numbered(160), bold: true }
+  } else {
+    Style { color: :numbered(16), background: :numbered(wall_color) }
+  }
+
   frame.put(place.left * 2 + place.columns - sign.size / 2, row, sign, style)
 }
 

@@ -1,0 +1,28 @@
+// Chooses what will go wrong today, and when.
+import random { Rng }
+import ./clock { Minute }
+import ./people { Resident }
+import ./stories { Story }
+
+pub data Mishap { story: Story, time: Minute }
+
+// No walk in a routine takes longer than this.
+const longest_walk = 40
+
+// The comic gets a moment to look around.
+const quiet_minutes = 15
+
+// Everyone has one mishap a day. They're returned in order of time.
+pub fn plan(edit rng: Rng) -> List<Mishap> {
+  Resident.all.map(victim => plan_one(edit rng, victim)).sorted_by(mishap => mishap.time)
+}
+
+fn plan_one(edit rng: Rng, victim: Resident) -> Mishap {
+  story = rng.choice(Story.all.filter(each => each.victim == victim)) else panic("all have stories")
+  stints =
+    List.filled_by(victim.routine.size, at => at).filter(at => victim.routine[at] == story.place)
+  stint = rng.choice(stints) else panic("a story's place is in its victim's routine")
+  earliest = victim.stint_start(stint) + if stint == 0 { quiet_minutes } else { longest_walk }
+  end = if stint + 1 < victim.routine.size { victim.stint_start(stint + 1) } else { clock.showtime }
+  Mishap { story, time: earliest + rng.below(end - earliest) }
+}
