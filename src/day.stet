@@ -1,13 +1,25 @@
 // One day in the village. Time passes only when the comic does something.
 import random { Rng }
 import ./clock { Minute }
+import ./gossip
 import ./hearsay { Event, Hearsay }
 import ./mishaps { Mishap }
 import ./people { Person, Resident }
+import ./stories { Story }
 import ./village { Direction, Spot }
 
 // The comic senses a mishap this many minutes ahead.
 const hunch_minutes = 30
+
+pub const asking_minutes = 10
+pub const telling_minutes = 15
+
+pub table Refusal | message: Str {
+  too_late        | "There's no time for that. You're on!"
+  nobody_near     | "There's nobody within earshot."
+  nothing_new     | "Nobody here knows anything that you don't."
+  unknown_story   | "You need a story to tell. Go and find one."
+}
 
 type Walker { spot: Spot, route: Deque<Spot> }
 
@@ -69,11 +81,62 @@ pub fn Day.walk(edit self, direction: Direction) {
   @pass_minute()
 }
 
+// Asks around for a story that's new to the comic.
+pub fn Day.ask(edit self) {
+  claim if fails { identical(self, old self) }
+
+  if @is_over() { fail Refusal.too_late }
+  company = @residents_near(@comic)
+  if company.is_empty() { fail Refusal.nobody_near }
+  for resident in company {
+    story = gossip.answer(@talk, resident) else continue
+    @speak(:resident(resident), story)
+    return @wait(asking_minutes)
+  }
+
+  fail Refusal.nothing_new
+}
+
+pub fn Day.tell(edit self, story: Story) {
+  claim if fails { identical(self, old self) }
+
+  if @is_over() { fail Refusal.too_late }
+  if not @talk.knows(:comic, story) { fail Refusal.unknown_story }
+  if @residents_near(@comic).is_empty() { fail Refusal.nobody_near }
+  @speak(:comic, story)
+  @wait(telling_minutes)
+}
+
+fn Day.listeners(self, teller: Person) -> List<Person> {
+  @people_near(@position(teller)).filter(person => person != teller)
+}
+
+// There are no private words in a village: everyone nearby hears.
+fn Day.speak(edit self, teller: Person, story: Story) {
+  proved require @talk.knows(teller, story)
+
+  audience = @listeners(teller)
+  spot = @position(teller)
+  @talk.record(Event { story, source: :told(teller), audience, time: @now, spot })
+}
+
+pub fn Day.wait(edit self, minutes: Size) {
+  for _ in 0..minutes { @pass_minute() }
+}
+
 pub fn Day.pass_minute(edit self) {
   if @is_over() { return }
   @now += 1
   @follow_routines()
   for mishap in @planned.filter(each => each.time == @now) { @befall(mishap) }
+  for resident in Resident.all {
+    if @rng.below(resident.gossip_minutes) == 0 { @chat(resident) }
+  }
+}
+
+fn Day.chat(edit self, resident: Resident) {
+  topics = gossip.topics(@talk, resident, @listeners(:resident(resident)))
+  if @rng.choice(topics) is some(story) { @speak(:resident(resident), story) }
 }
 
 fn Day.befall(edit self, mishap: Mishap) {

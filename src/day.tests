@@ -1,3 +1,5 @@
+import ./fixtures
+
 test "a pace takes a minute, and a wall stops the comic and the clock" {
   var today = Day.new(1)
   for _ in 0..10 { today.walk(:south) }
@@ -20,15 +22,17 @@ test "residents reach each place in their routines within 40 minutes" {
   }
 }
 
-test "everyone has one mishap, at its place, in front of just those who are nearby" (seed: u64) {
+test "everyone has one mishap, and mishaps and gossip reach just those who are nearby" (seed: u64) {
   var today = Day.new(seed)
   while not today.is_over() {
     before = today.talk.events.size
     today.pass_minute()
-    for event in today.talk.events[before..].filter(each => each.source is :sight) {
-      expect event.spot == today.spot_of(event.story.victim) and event.story.place.has(event.spot)
+    for event in today.talk.events[before..] {
+      expect event.spot == today.position(event.teller() else :resident(event.story.victim))
+      if event.source is :sight { expect event.story.place.has(event.spot) }
       for person in people.everyone {
-        expect event.audience.has(person) == village.is_nearby(event.spot, today.position(person))
+        is_nearby = village.is_nearby(event.spot, today.position(person))
+        expect event.audience.has(person) == (is_nearby and event.teller() != person)
       }
     }
   }
@@ -48,4 +52,41 @@ test "a comic who follows a hunch sees the mishap" {
   }
 
   expect today.talk.knows(:comic, hunch.story) and not today.hunches().has(hunch)
+}
+
+// The comic joins Agnes and Bert in the bakery, at the start of the day.
+fn at_the_bakery() -> Day {
+  var today = Day.new(1)
+  today.comic = today.spot_of(:agnes)
+  today
+}
+
+test "a story that the comic tells is heard once by everyone nearby" {
+  var today = at_the_bakery()
+  today.talk.record(fixtures.event(:swan, :sight, [:comic]))
+  today.tell(:swan)
+  expect today.talk.events[1].audience == fixtures.persons([:agnes, :bert])
+  expect today.talk.hearings(:resident(:agnes), :swan) == 1 and today.now == clock.morning + 15
+}
+
+test "asking gets a new story, and bystanders hear it too" {
+  var today = at_the_bakery()
+  today.talk.record(fixtures.event(:wig, :sight, fixtures.persons([:bert])))
+  today.ask()
+  expect today.talk.hearings(:comic, :wig) == 1
+    and today.talk.hearings(:resident(:agnes), :wig) == 1
+  expect today.now == clock.morning + 10
+  expect today.ask() fails :nothing_new
+}
+
+test "talk needs a story, company and time" {
+  var today = Day.new(1)
+  expect today.tell(:swan) fails :unknown_story
+  today.talk.record(fixtures.event(:swan, :sight, [:comic]))
+  today.walk(:south)
+  expect today.tell(:swan) fails :nobody_near
+  expect today.ask() fails :nobody_near
+  today.wait(600)
+  expect today.tell(:swan) fails :too_late
+  expect today.ask() fails :too_late
 }

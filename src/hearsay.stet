@@ -25,6 +25,8 @@ pub fn Event.teller(self) -> Person? {
   }
 }
 
+pub fn Event.involves(self, person: Person) -> Bool { @audience.has(person) or @teller() == person }
+
 pub type Hearsay { pub readonly events: List<Event> = [] }
   // Nobody passes on a story that they don't know, and nobody learns one from a joke.
   claim every at in 0..@events.size { can_follow(@events, at, @events[at]) }
@@ -47,6 +49,18 @@ pub fn Hearsay.new() -> Hearsay { Hearsay {} }
 
 pub fn Hearsay.knows(self, person: Person, story: Story) -> Bool {
   @events.any(event => event.reaches(person, story))
+}
+
+// Returns what this person knows, in the order that they learned it.
+pub fn Hearsay.stories_of(self, person: Person) -> List<Story> {
+  claim every story: Story { result.has(story) == @knows(person, story) }
+
+  var known = List<Story>()
+  for event in @events {
+    if event.audience.has(person) { known.push_unique(event.story) }
+  }
+
+  known
 }
 
 // Seeing an incident isn't hearing about it.

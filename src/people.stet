@@ -3,20 +3,21 @@ import ./clock { Minute }
 import ./village { Place, Spot }
 
 // A routine has a place for each two hours of the day. Each name has an initial of its own, which
-// stands for that resident on the map and in the notebook.
-pub table Resident | label: Str | job: Str       | routine: [Place; 5] {
-  agnes            | "Agnes"    | "baker"        | [:bakery, :bakery, :green, :post_office, :tavern]
-  bert             | "Bert"     | "landlord"     | [:bakery, :tavern, :tavern, :pond, :tavern]
-  clem             | "Clem"     | "vicar"        | [:church, :school, :hall, :farm, :church]
-  dot              | "Dot"      | "postmistress" | [:post_office, :post_office, :tavern, :bakery, :church]
-  ezra             | "Ezra"     | "blacksmith"   | [:forge, :farm, :tavern, :forge, :forge]
-  flo              | "Flo"      | "farmer"       | [:forge, :farm, :green, :farm, :tavern]
-  gus              | "Gus"      | "constable"    | [:green, :bakery, :pond, :forge, :green]
-  hattie           | "Hattie"   | "teacher"      | [:school, :school, :hall, :pond, :church]
-  ivor             | "Ivor"     | "mayor"        | [:post_office, :green, :hall, :pond, :tavern]
-  june             | "June"     | "doctor"       | [:church, :post_office, :tavern, :farm, :green]
-  kit              | "Kit"      | "paper boy"    | [:green, :school, :pond, :bakery, :green]
-  len              | "Len"      | "angler"       | [:pond, :tavern, :pond, :post_office, :forge]
+// stands for that resident on the map and in the notebook. In company, a resident gossips
+// about once in every `gossip_minutes`.
+pub table Resident | label: Str | job: Str       | gossip_minutes: Int | routine: [Place; 5] {
+  agnes            | "Agnes"    | "baker"        | 60                  | [:bakery, :bakery, :green, :post_office, :tavern]
+  bert             | "Bert"     | "landlord"     | 40                  | [:bakery, :tavern, :tavern, :pond, :tavern]
+  clem             | "Clem"     | "vicar"        | 120                 | [:church, :school, :hall, :farm, :church]
+  dot              | "Dot"      | "postmistress" | 25                  | [:post_office, :post_office, :tavern, :bakery, :church]
+  ezra             | "Ezra"     | "blacksmith"   | 200                 | [:forge, :farm, :tavern, :forge, :forge]
+  flo              | "Flo"      | "farmer"       | 100                 | [:forge, :farm, :green, :farm, :tavern]
+  gus              | "Gus"      | "constable"    | 100                 | [:green, :bakery, :pond, :forge, :green]
+  hattie           | "Hattie"   | "teacher"      | 100                 | [:school, :school, :hall, :pond, :church]
+  ivor             | "Ivor"     | "mayor"        | 60                  | [:post_office, :green, :hall, :pond, :tavern]
+  june             | "June"     | "doctor"       | 200                 | [:church, :post_office, :tavern, :farm, :green]
+  kit              | "Kit"      | "paper boy"    | 40                  | [:green, :school, :pond, :bakery, :green]
+  len              | "Len"      | "angler"       | 80                  | [:pond, :tavern, :pond, :post_office, :forge]
 }
 
 const stint_minutes = 120
