@@ -1,0 +1,51 @@
+// The jokes that the comic has written for tonight.
+import ./hearsay { Hearsay }
+import ./people { Person }
+import ./stories { Story }
+
+pub const max_jokes = 5
+
+pub data Joke { setup: Story, punchline: Story }
+
+pub fn Joke.halves(self) -> [Story; 2] { [@setup, @punchline] }
+
+pub fn Joke.has(self, story: Story) -> Bool { story == @setup or story == @punchline }
+
+// Two incidents with something in common make a better joke.
+pub fn Joke.is_neat(self) -> Bool { @setup.theme == @punchline.theme }
+
+pub fn Joke.is_clear_to(self, talk: Hearsay, person: Person) -> Bool {
+  talk.knows(person, @setup) and talk.knows(person, @punchline)
+}
+
+pub table Refusal | message: Str {
+  unknown_story   | "You can't joke about what you don't know."
+  same_story      | "A joke takes two different stories."
+  repeated        | "You already have a joke about those two."
+  full            | "The act is full. Drop a joke first."
+}
+
+pub type Act { pub readonly jokes: List<Joke> = [] }
+  claim @jokes.size <= max_jokes
+  claim every joke in @jokes { joke.setup != joke.punchline }
+
+pub fn Act.new() -> Act { Act {} }
+
+pub fn Act.add(edit self, talk: Hearsay, joke: Joke) {
+  claim @jokes == if succeeds { old @jokes + [joke] } else { old @jokes }
+
+  if not joke.is_clear_to(talk, :comic) { fail Refusal.unknown_story }
+  if joke.setup == joke.punchline { fail Refusal.same_story }
+  if @jokes.any(other => other.has(joke.setup) and other.has(joke.punchline)) {
+    fail Refusal.repeated
+  }
+
+  if @jokes.size == max_jokes { fail Refusal.full }
+  @jokes.push(joke)
+}
+
+pub fn Act.remove(edit self, at: Size) {
+  require at < @jokes.size
+
+  @jokes.remove(at)
+}
