@@ -1,0 +1,250 @@
+// How the audience takes each joke.
+import ./act { Joke }
+import ./clock
+import ./hall { Seating }
+import ./hearsay { Event, Hearsay, Source }
+import ./people { Person, Resident }
+import ./stories { Story }
+import ./village { Place }
+
+// After this many hearings, a resident is sick of a story.
+pub const too_often = 3
+
+const stage = Place.hall.spots()[0]
+
+pub type Reaction = laughs_first | laughs_late | puzzled | groans(story: Story, hearings: Size)
+
+pub fn Reaction.is_laugh(self) -> Bool { self is :laughs_first | :laughs_late }
+
+pub data Whisper { teller: Resident, listener: Resident, story: Story }
+
+// `reactions` is in the order of `Resident.all`.
+pub data Reception { joke: Joke, reactions: List<Reaction>, whispers: List<Whisper> }
+  where reactions.size == Resident.all.size
+
+pub fn Reception.of(self, resident: Resident) -> Reaction { @reactions[Int(resident)] }
+
+table points_for(reaction: Reaction, is_neat: Bool) -> Int {
+  :laughs_first | true  => 3
+  :laughs_first | false => 2
+  :laughs_late  | _     => 1
+  :puzzled      | _     => 0
+  :groans(_, _) | _     => -2
+}
+
+pub fn Reception.points(self) -> Int {
+  @reactions.sum(reaction => points_for(reaction, @joke.is_neat()))
+}
+
+pub type Show {
+  pub readonly talk: Hearsay,
+  pub readonly seating: Seating,
+  pub readonly receptions: List<Reception> = [],
+}
+  // Nobody has laughed at a joke without having seen or been told both of its incidents.
+  claim every reception in @receptions {
+    every resident: Resident {
+      if reception.of(resident).is_laugh() {
+        @talk.knows(:resident(resident), reception.joke.setup)
+          and @talk.knows(:resident(resident), reception.joke.punchline)
+      }
+    }
+  }
+
+pub fn Show.new(take talk: Hearsay, take seating: Seating) -> Show { Show { talk, seating } }
+
+pub fn Show.points(self) -> Int { @receptions.sum(reception => reception.points()) }
+
+pub fn Show.perform(edit self, joke: Joke) {
+  require joke.setup != joke.punchline
+
+  reception = deliver(edit @talk, @seating, joke)
+  @receptions.push(reception)
+}
+
+fn deliver(edit talk: Hearsay, seating: Seating, joke: Joke) -> Reception {
+  require joke.setup != joke.punchline
+
+  claim result.joke == joke
+  claim every resident: Resident {
+    person = Person.resident(resident)
+    is_sick = (old talk).hearings(person, joke.setup) >= 3
+      or (old talk).hearings(person, joke.punchline) >= 3
+    knew_both = (old talk).knows(person, joke.setup) and (old talk).knows(person, joke.punchline)
+    knows_both = talk.knows(person, joke.setup) and talk.knows(person, joke.punchline)
+    match result.of(resident) {
+      :groans(story, hearings) =>
+        joke.has(story) and hearings == (old talk).hearings(person, story) and hearings >= 3
+      :laughs_first => not is_sick and knew_both
+      :laughs_late => not is_sick and not knew_both and knows_both
+      :puzzled => not is_sick and not knows_both
+    }
+  }
+
+  claim every whisper in result.whispers {
+    result.of(whisper.teller) is :laughs_first
+      and seating.are_neighbors(whisper.teller, whisper.listener)
+  }
+
+  // Anyone who is still puzzled has had a whisper from each neighbor who laughed first.
+  claim every teller: Resident, listener: Resident {
+    if result.of(teller) is :laughs_first
+        and result.of(listener) is :puzzled
+        and seating.are_neighbors(teller, listener) {
+      result.whispers.any(whisper => whisper.teller == teller and whisper.listener == listener)
+    }
+  }
+
+  // Nothing is forgotten, and nothing is learned but from a whisper.
+  claim every resident: Resident, story: Story {
+    talk.knows(:resident(resident), story)
+      == ((old talk).knows(:resident(resident), story)
+        or is_whispered(result.whispers, resident, story))
+  }
+
+  // Whoever ends up knowing a half has heard it exactly once more, from the stage or in a whisper.
+  claim every resident: Resident, story: Story {
+    person = Person.resident(resident)
+    is_heard = joke.has(story) and talk.knows(person, story)
+    talk.hearings(person, story)
+      == (old talk).hearings(person, story) + if is_heard { 1 } else { 0 }
+  }
+
+  at_first = Resident.all.map(resident => first_reaction(talk, joke, resident))
+  allude_to(edit talk, joke.setup)
+  allude_to(edit talk, joke.punchline)
+  whispers = whisper_around(edit talk, joke, whispering_pairs(seating, at_first))
+  reactions = Resident.all.map(resident => {
+    reaction = at_first[Int(resident)]
+    if reaction is :puzzled and joke.is_clear_to(talk, :resident(resident)) {
+      :laughs_late
+    } else {
+      reaction
+    }
+  })
+
+  Reception { joke, reactions, whispers }
+}
+
+spec fn is_whispered(whispers: [Whisper], listener: Resident, story: Story) -> Bool {
+  whispers.any(whisper => whisper.listener == listener and whisper.story == story)
+}
+
+// Returns how this resident takes a joke before anyone has whispered.
+pub fn first_reaction(talk: Hearsay, joke: Joke, resident: Resident) -> Reaction {
+  for story in joke.halves() {
+    hearings = talk.hearings(:resident(resident), story)
+    if hearings >= too_often { return :groans(story, hearings) }
+  }
+
+  if joke.is_clear_to(talk, :resident(resident)) { :laughs_first } else { :puzzled }
+}
+
+fn in_the_hall(story: Story, source: Source, take audience: List<Person>) -> Event {
+  Event { story, source, audience, time: clock.showtime, spot: stage }
+}
+
+// An allusion is lost on those who don't know the story.
+fn allude_to(edit talk: Hearsay, story: Story) {
+  claim every person: Person, other: Story {
+    talk.knows(person, other) == (old talk).knows(person, other)
+  }
+
+  claim every resident: Resident, other: Story {
+    person = Person.resident(resident)
+    is_heard = other == story and talk.knows(person, story)
+    talk.hearings(person, other)
+      == (old talk).hearings(person, other) + if is_heard { 1 } else { 0 }
+  }
+
+  audience = people.everyone.filter(person => person != :comic and talk.knows(person, story))
+  talk.record(in_the_hall(story, :joke, audience))
+}
+
+// Returns each resident who is laughing, paired with each of their neighbors who is puzzled.
+fn whispering_pairs(seating: Seating, reactions: [Reaction]) -> List<(Resident, Resident)> {
+  require reactions.size == Resident.all.size
+
+  claim every teller: Resident, listener: Resident {
+    result.has((teller, listener))
+      == (reactions[Int(teller)] is :laughs_first
+        and reactions[Int(listener)] is :puzzled
+        and seating.are_neighbors(teller, listener))
+  }
+
+  all_pairs().filter(((teller, listener)) => {
+    reactions[Int(teller)] is :laughs_first
+      and reactions[Int(listener)] is :puzzled
+      and seating.are_neighbors(teller, listener)
+  })
+}
+
+fn all_pairs() -> List<(Resident, Resident)> {
+  claim every a: Resident, b: Resident { result.has((a, b)) }
+
+  pairs = Resident.all.flat_map(a => Resident.all.map(b => (a, b)))
+  prove every a: Resident, b: Resident {
+    Resident.all[Int(a)] == a and Resident.all[Int(b)] == b and pairs.has((a, b))
+  }
+
+  pairs
+}
+
+// In each pair, the teller has time to explain one half.
+fn whisper_around(edit talk: Hearsay, joke: Joke, pairs: [(Resident, Resident)]) -> List<Whisper> {
+  proved require every pair in pairs { joke.is_clear_to(talk, :resident(pair.0)) }
+
+  claim every whisper in result {
+    pairs.has((whisper.teller, whisper.listener)) and joke.has(whisper.story)
+  }
+
+  claim every pair in pairs { is_served(talk, joke, result, pair) }
+  claim only_adds(old talk, talk, result)
+
+  var whispers = List<Whisper>()
+  for at, (teller, listener) in pairs {
+    invariant every whisper in whispers {
+      pairs.has((whisper.teller, whisper.listener)) and joke.has(whisper.story)
+    }
+
+    invariant every pair in pairs[..at] { is_served(talk, joke, whispers, pair) }
+    invariant only_adds(old talk, talk, whispers)
+
+    story = missing_half(talk, joke, listener) else continue
+    talk.record(in_the_hall(story, :whispered(:resident(teller)), [:resident(listener)]))
+    whispers.push(Whisper { teller, listener, story })
+  }
+
+  whispers
+}
+
+spec fn is_served(
+  talk: Hearsay,
+  joke: Joke,
+  whispers: [Whisper],
+  pair: (Resident, Resident),
+) -> Bool {
+  joke.is_clear_to(talk, :resident(pair.1))
+    or whispers.any(whisper => whisper.teller == pair.0 and whisper.listener == pair.1)
+}
+
+// Says that each whisper gave its listener a first hearing, and that nothing else has changed.
+spec fn only_adds(before: Hearsay, after: Hearsay, whispers: [Whisper]) -> Bool {
+  every resident: Resident, story: Story {
+    person = Person.resident(resident)
+    if is_whispered(whispers, resident, story) {
+      not before.knows(person, story)
+        and after.knows(person, story)
+        and after.hearings(person, story) == before.hearings(person, story) + 1
+    } else {
+      after.knows(person, story) == before.knows(person, story)
+        and after.hearings(person, story) == before.hearings(person, story)
+    }
+  }
+}
+
+fn missing_half(talk: Hearsay, joke: Joke, resident: Resident) -> Story? {
+  if not talk.knows(:resident(resident), joke.setup) { return joke.setup }
+  if not talk.knows(:resident(resident), joke.punchline) { return joke.punchline }
+  none
+}
