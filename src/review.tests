@@ -1,0 +1,32 @@
+import ./act { Joke }
+import ./fixtures { event, persons }
+import ./hall { Seating }
+
+test "the review traces both halves for each laugher, and counts a groaner's hearings" {
+  var talk = Hearsay.new()
+  talk.record(event(:swan, :sight, persons([:agnes, :bert])))
+  talk.record(event(:wig, :sight, persons([:ivor])))
+  talk.record(event(:wig, :told(:resident(:ivor)), [:comic]))
+  talk.record(Event { ..event(:wig, :told(:comic), persons([:agnes])), time: 13 * 60 + 5 })
+  for _ in 0..3 { talk.record(event(:wig, :told(:comic), persons([:dot]))) }
+  var evening = Show.new(talk, Seating.new())
+  evening.perform(Joke { setup: :swan, punchline: :wig })
+
+  report = mentions(evening, 0)
+  expect report[..4].map(each => each.summary) == [
+    "Agnes laughed at once.",
+    "Bert laughed once it was explained.",
+    "Clem didn't get it.",
+    "Dot groaned, having heard about Ivor's wig 3 times.",
+  ]
+
+  seen = "saw it at the pond (12:00pm)"
+  told = "heard it at the pond (1:05pm) from you, "
+    + "who heard it at the pond (12:00pm) from Ivor, who {seen}"
+  expect report[0].origins.map(each => each.account) == [seen, told]
+  expect report[1].origins.map(each => each.account)
+    == [seen, "got it in a whisper from Agnes, who {told}"]
+  expect report[2].origins.is_empty() and report[3].origins.is_empty()
+}
+
+expect [-120, 0, 1, 180].map(points => stars(points)) == [0, 0, 1, 5]
