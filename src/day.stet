@@ -11,8 +11,8 @@ import ./village { Direction, Spot }
 // The comic senses a mishap this many minutes ahead.
 const hunch_minutes = 30
 
-pub const asking_minutes = 10
-pub const telling_minutes = 15
+// How long it takes the comic to hear a story out, or to tell one.
+const talk_minutes = 10
 
 pub table Refusal | message: Str {
   too_late        | "There's no time for that. You're on!"
@@ -91,7 +91,7 @@ pub fn Day.ask(edit self) {
   for resident in company {
     story = gossip.answer(@talk, resident) else continue
     @speak(:resident(resident), story)
-    return @wait(asking_minutes)
+    return @wait(talk_minutes)
   }
 
   fail Refusal.nothing_new
@@ -104,7 +104,7 @@ pub fn Day.tell(edit self, story: Story) {
   if not @talk.knows(:comic, story) { fail Refusal.unknown_story }
   if @residents_near(@comic).is_empty() { fail Refusal.nobody_near }
   @speak(:comic, story)
-  @wait(telling_minutes)
+  @wait(talk_minutes)
 }
 
 fn Day.listeners(self, teller: Person) -> List<Person> {

@@ -66,7 +66,7 @@ test "a story that the comic tells is heard once by everyone nearby" {
   today.talk.record(fixtures.event(:swan, :sight, [:comic]))
   today.tell(:swan)
   expect today.talk.events[1].audience == fixtures.persons([:agnes, :bert])
-  expect today.talk.hearings(:resident(:agnes), :swan) == 1 and today.now == clock.morning + 15
+  expect today.talk.hearings(:resident(:agnes), :swan) == 1 and today.now == clock.morning + 10
 }
 
 test "asking gets a new story, and bystanders hear it too" {

@@ -6,18 +6,18 @@ import ./village { Place, Spot }
 // stands for that resident on the map and in the notebook. In company, a resident gossips
 // about once in every `gossip_minutes`.
 pub table Resident | label: Str | job: Str       | gossip_minutes: Int | routine: [Place; 5] {
-  agnes            | "Agnes"    | "baker"        | 60                  | [:bakery, :bakery, :green, :post_office, :tavern]
-  bert             | "Bert"     | "landlord"     | 40                  | [:bakery, :tavern, :tavern, :pond, :tavern]
-  clem             | "Clem"     | "vicar"        | 120                 | [:church, :school, :hall, :farm, :church]
-  dot              | "Dot"      | "postmistress" | 25                  | [:post_office, :post_office, :tavern, :bakery, :church]
-  ezra             | "Ezra"     | "blacksmith"   | 200                 | [:forge, :farm, :tavern, :forge, :forge]
-  flo              | "Flo"      | "farmer"       | 100                 | [:forge, :farm, :green, :farm, :tavern]
-  gus              | "Gus"      | "constable"    | 100                 | [:green, :bakery, :pond, :forge, :green]
-  hattie           | "Hattie"   | "teacher"      | 100                 | [:school, :school, :hall, :pond, :church]
-  ivor             | "Ivor"     | "mayor"        | 60                  | [:post_office, :green, :hall, :pond, :tavern]
-  june             | "June"     | "doctor"       | 200                 | [:church, :post_office, :tavern, :farm, :green]
-  kit              | "Kit"      | "paper boy"    | 40                  | [:green, :school, :pond, :bakery, :green]
-  len              | "Len"      | "angler"       | 80                  | [:pond, :tavern, :pond, :post_office, :forge]
+  agnes            | "Agnes"    | "baker"        | 180                 | [:bakery, :bakery, :green, :post_office, :tavern]
+  bert             | "Bert"     | "landlord"     | 120                 | [:bakery, :tavern, :tavern, :pond, :tavern]
+  clem             | "Clem"     | "vicar"        | 360                 | [:church, :school, :hall, :farm, :church]
+  dot              | "Dot"      | "postmistress" | 75                  | [:post_office, :post_office, :tavern, :bakery, :church]
+  ezra             | "Ezra"     | "blacksmith"   | 600                 | [:forge, :farm, :tavern, :forge, :forge]
+  flo              | "Flo"      | "farmer"       | 300                 | [:forge, :farm, :green, :farm, :tavern]
+  gus              | "Gus"      | "constable"    | 300                 | [:green, :bakery, :pond, :forge, :green]
+  hattie           | "Hattie"   | "teacher"      | 300                 | [:school, :school, :hall, :pond, :church]
+  ivor             | "Ivor"     | "mayor"        | 180                 | [:post_office, :green, :hall, :pond, :tavern]
+  june             | "June"     | "doctor"       | 600                 | [:church, :post_office, :tavern, :farm, :green]
+  kit              | "Kit"      | "paper boy"    | 120                 | [:green, :school, :pond, :bakery, :green]
+  len              | "Len"      | "angler"       | 240                 | [:pond, :tavern, :pond, :post_office, :forge]
 }
 
 const stint_minutes = 120

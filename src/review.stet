@@ -6,11 +6,11 @@ import ./show { Reception, Show }
 import ./stories { Story }
 
 pub table stars(points: Int) -> Size {
-  125..     => 5
-  100..=124 => 4
-  70..=99   => 3
-  35..=69   => 2
-  1..=34    => 1
+  130..     => 5
+  105..=129 => 4
+  75..=104  => 3
+  40..=74   => 2
+  1..=39    => 1
   else      => 0
 }
 
