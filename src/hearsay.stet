@@ -18,6 +18,11 @@ pub fn Event.reaches(self, person: Person, story: Story) -> Bool {
   @story == story and @audience.has(person)
 }
 
+// Seeing an incident isn't hearing about it.
+pub fn Event.is_hearing(self, person: Person, story: Story) -> Bool {
+  @source is not :sight and @reaches(person, story)
+}
+
 pub fn Event.teller(self) -> Person? {
   match @source {
     :told(teller) | :whispered(teller) => teller
@@ -63,9 +68,8 @@ pub fn Hearsay.stories_of(self, person: Person) -> List<Story> {
   known
 }
 
-// Seeing an incident isn't hearing about it.
 pub fn Hearsay.hearings(self, person: Person, story: Story) -> Size {
-  @events.count(event => event.source is not :sight and event.reaches(person, story))
+  @events.count(event => event.is_hearing(person, story))
 }
 
 pub fn Hearsay.record(edit self, event: Event) {
