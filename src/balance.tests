@@ -35,7 +35,7 @@ fn worth_telling(today: Day, story: Story, company: [Resident]) -> Int {
 fn take_turn(edit today: Day, style: Style) {
   if style is :idler { return today.wait(60) }
   known = today.talk.stories_of(:comic)
-  company = today.residents_near(today.comic)
+  company = today.company()
   if style is :bore and known.size >= 2 and company.size > 0 {
     return today.tell(known[today.now % 2])
   }

@@ -55,6 +55,8 @@ pub fn Day.residents_near(self, spot: Spot) -> List<Resident> {
   Resident.all.filter(resident => village.is_nearby(spot, @spot_of(resident)))
 }
 
+pub fn Day.company(self) -> List<Resident> { @residents_near(@comic) }
+
 pub fn Day.position(self, person: Person) -> Spot {
   match person {
     :comic => @comic
@@ -86,7 +88,7 @@ pub fn Day.ask(edit self) {
   claim if fails { identical(self, old self) }
 
   if @is_over() { fail Refusal.too_late }
-  company = @residents_near(@comic)
+  company = @company()
   if company.is_empty() { fail Refusal.nobody_near }
   for resident in company {
     story = gossip.answer(@talk, resident) else continue
@@ -102,7 +104,7 @@ pub fn Day.tell(edit self, story: Story) {
 
   if @is_over() { fail Refusal.too_late }
   if not @talk.knows(:comic, story) { fail Refusal.unknown_story }
-  if @residents_near(@comic).is_empty() { fail Refusal.nobody_near }
+  if @company().is_empty() { fail Refusal.nobody_near }
   @speak(:comic, story)
   @wait(talk_minutes)
 }

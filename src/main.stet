@@ -6,7 +6,7 @@ import io
 import screen_io { ScreenIo }
 import terminal
 import extra/term_ui as ui
-import ./day { Day }
+import ./game { Game }
 import ./view
 
 // Wander a village collecting incidents for tonight's comedy act.
@@ -23,9 +23,9 @@ const random_days = 100_000
 const time_to_stop = 5s
 
 // Takes over the terminal, runs the view until it ends, and then puts the terminal back.
-fn run_on_screen(edit today: Day) -> ui.Ending {
+fn run_on_screen(edit state: Game) -> ui.Ending {
   (ending, received) = terminal.full_screen(time_to_stop, screen => with ScreenIo = screen.io() {
-    ui.run(edit today, (edit draft, edit provider) => with ui.View = edit provider {
+    ui.run(edit state, (edit draft, edit provider) => with ui.View = edit provider {
       view.draw(edit draft)
     })
   })
@@ -37,8 +37,8 @@ fn run_on_screen(edit today: Day) -> ui.Ending {
 
 fn main() -> u8 {
   options = cli.read<Options>("you-had-to-be-there") catch e { return cli.report(e) }
-  var today = Day.new(options.day else u64(Random.below(random_days)))
-  ending = run_on_screen(edit today) catch e {
+  var state = Game.new(options.day else u64(Random.below(random_days)))
+  ending = run_on_screen(edit state) catch e {
     return io.report(1, "you-had-to-be-there: can't use the terminal: {e}")
   }
 

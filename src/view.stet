@@ -1,26 +1,68 @@
-// What the screen shows, and what each key does.
+// Chooses the screen, and draws what every screen has: a title bar, and a line that lists its keys.
 import extra/term_ui as ui
-import extra/tui { Key }
+import extra/tui { Run, Style }
 import ./clock
-import ./day { Day }
-import ./screens/map
+import ./game { Game }
+import ./screens/daytime
 import ./screens/palette
-import ./village { Direction }
+import ./village
 
-table arrow(direction: Direction) -> Key {
-  :west  => :left
-  :east  => :right
-  :north => :up
-  :south => :down
+pub fn draw(edit state: Game) {
+  // Any key interrupts a walk and dismisses a notice, and then does its own job.
+  ui.intercept_keys(_ => {
+    state.destination = none
+    state.notice.clear()
+    false
+  })
+
+  title_bar(state)
+  ui.column(height: :fill, () => current_screen(edit state))
+  status_line(state)
+  if ui.is_pressed(:char('q')) { ui.quit() }
 }
 
-pub fn draw(edit today: Day) {
-  ui.label("{village.name}, {clock.format(today.now)}", style: palette.strong)
-  map.draw(today)
-  for direction in Direction.all {
-    if ui.is_pressed(arrow(direction)) { today.walk(direction) }
+fn current_screen(edit state: Game) {
+  match state.screen {
+    :village => {
+      daytime.draw(state.today)
+      daytime.handle_keys(edit state)
+    }
+    :telling => {
+      daytime.draw(state.today)
+      daytime.telling_dialog(edit state)
+    }
+  }
+}
+
+fn title_bar(state: Game) {
+  ui.row(padding: (1, 0), style: Style { reverse: true }, () => {
+    ui.label("{village.name}, {clock.format(state.today.now)}", style: palette.strong)
+    ui.spacer()
+    ui.label(progress(state))
+  })
+}
+
+fn progress(state: Game) -> Text {
+  collected = state.stories().size.with_noun("story", "stories")
+  "{collected} · show at {clock.format(clock.showtime)}"
+}
+
+// Returns the keys that work now. Each entry is a key, a space and what the key does.
+fn key_guide(state: Game) -> Str {
+  match state.screen {
+    :village => "←↑↓→ walk|0-9 go to|Space wait|a ask|t tell|q quit"
+    :telling => "↑↓ choose|Enter tell everyone within earshot|Esc never mind"
+  }
+}
+
+fn status_line(state: Game) {
+  if not state.notice.is_empty() { return ui.label(state.notice, style: palette.bad) }
+  var runs = List<Run>()
+  for entry in key_guide(state).split('|') {
+    (key, some(action)) = entry.cut(' ') else panic("each key has a description")
+    runs.push(Run { text: key, style: palette.heading })
+    runs.push(Run { text: " {action}  " })
   }
 
-  if ui.is_pressed(:char('q'), help: "quit") { ui.quit() }
-  ui.key_help()
+  ui.styled_text(runs, wraps: false)
 }

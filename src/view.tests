@@ -1,14 +1,74 @@
-// Returns the text on the screen after these keys are typed.
-fn screen_after(keys: Str) -> Text {
-  var today = Day.new(1), session = ui.Session.new((80, 24))
-  session.send_keys(keys)
-  frame = session.render((edit provider) => with ui.View = edit provider { draw(edit today) })
+import ./screens/map
+
+const up = "\x1b[A"
+const escape = "\x1b"
+
+// A game on a screen of 80 by 24, with no terminal.
+type Player { state: Game, session: ui.Session }
+
+fn Player.new(number: u64) -> Player {
+  Player { state: Game.new(number), session: ui.Session.new((80, 24)) }
+}
+
+// Types these keys, and returns the text on the screen.
+fn Player.press(edit self, keys: Str) -> Text {
+  @session.send_keys(keys)
+  frame = @session.render((edit provider) => with ui.View = edit provider { draw(edit @state) })
   frame.text()
 }
 
-test "the map has the comic and a sign for each place" {
-  screen = screen_after("")
-  expect screen.contains("@") and village.Place.all.all(place => screen.contains(place.label))
+fn Player.finish_walk(edit self) {
+  while @state.destination is not none {
+    @session.advance(50ms)
+    _ = @press("")
+  }
 }
 
-test "an arrow takes a pace" { expect screen_after("\x1b[A\x1b[D").contains("9:02am") }
+// Follows hunches until the comic knows this many stories.
+fn Player.collect(edit self, count: Size) {
+  while @state.stories().size < count {
+    expect not @state.today.is_over()
+    if @state.today.hunches().first() is some(hunch) { _ = @press("{map.key(hunch.story.place)}") }
+    @finish_walk()
+    _ = @press(" ")
+  }
+}
+
+test "the map has the comic and a numbered sign for each place" {
+  var player = Player.new(1)
+  screen = player.press("")
+  expect screen.contains("@") and screen.contains("1 bakery") and screen.contains("0 pub")
+  expect village.Place.all.all(place => screen.contains(place.label.cut(' ').0))
+}
+
+test "an arrow or a letter takes a pace, and Space waits" {
+  var player = Player.new(1)
+  expect player.press("{up}h").contains("9:02am")
+  expect player.press(" ").contains("9:07am")
+}
+
+test "a number walks to a place, and another key interrupts the walk" {
+  var player = Player.new(1)
+  _ = player.press("1x")
+  expect player.state.destination is none
+  _ = player.press("1")
+  player.finish_walk()
+  expect player.press("").contains("Agnes baker")
+}
+
+test "a refusal is shown until the next key" {
+  var player = Player.new(1)
+  expect player.press("a").contains("Nobody here knows anything")
+  expect player.press("ja").contains("nobody within earshot")
+  expect player.press("t").contains("You need a story")
+  expect player.press("x").contains("a ask")
+}
+
+test "a story that was witnessed can be told, or not" {
+  var player = Player.new(1)
+  player.collect(1)
+  expect player.press("").contains("You were there!")
+  expect player.press("t").contains("Tell which story?")
+  expect not player.press(escape).contains("You tell")
+  expect player.press("t\r").contains("You tell")
+}

@@ -123,3 +123,9 @@ pub fn route(start: Spot, is_goal: fn(Spot) -> Bool) -> Deque<Spot> {
 
   steps
 }
+
+// Returns which way to go to reach a place, or none if `start` is already there.
+pub fn first_step(start: Spot, place: Place) -> Direction? {
+  next = try route(start, spot => place.has(spot)).first()
+  Direction.all.first_where(direction => start.moved(direction) == next)
+}

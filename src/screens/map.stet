@@ -5,9 +5,12 @@ import /src/day { Day }
 import /src/people { Resident }
 import /src/village { Place, Spot, Terrain }
 
-pub const columns = village.width * 2
+const columns = village.width * 2
 
 const wall_color = 137
+
+// A quotation mark follows someone for this long after they tell a story.
+const chatter_minutes = 6
 
 table look(terrain: Terrain) -> (Str, u8) {
   :grass   => ("  ", 65)
@@ -20,6 +23,9 @@ table look(terrain: Terrain) -> (Str, u8) {
   :water   => ("≈≈", 39)
   :pump    => ("╓╴", 250)
 }
+
+// Returns the digit that sends the comic to this place.
+pub fn key(place: Place) -> Char { Char("1234567890"[Int(place)]) }
 
 pub fn draw(today: Day) {
   ui.canvas(width: :fixed(columns), height: :fixed(village.height), (edit frame) => {
@@ -45,7 +51,8 @@ fn draw_ground(edit frame: Frame, today: Day, spot: Spot) {
 
 // A sign goes on the side that has no door. It turns red when trouble is brewing there.
 fn draw_sign(edit frame: Frame, today: Day, place: Place) {
-  sign = place.label
+  (first_word, _) = place.label.cut(' ')
+  sign = "{key(place)} {first_word}"
   row = if place.top > village.height / 2 { place.top + place.rows } else { place.top - 1 }
   style = if today.hunches().any(hunch => hunch.story.place == place) {
     Style { color: :numbered(231), background: :numbered(160), bold: true }
@@ -62,6 +69,12 @@ fn draw_people(edit frame: Frame, today: Day) {
   marks[today.comic] = "@"
   for resident in Resident.all {
     marks.get_or_insert(today.spot_of(resident), "").add(resident.initial())
+  }
+
+  for event in today.talk.events {
+    if event.teller() is some(teller) and today.now - event.time < chatter_minutes {
+      marks[today.position(teller)].add("\"")
+    }
   }
 
   for spot, text in marks {
