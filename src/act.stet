@@ -9,6 +9,8 @@ pub data Joke { setup: Story, punchline: Story }
 
 pub fn Joke.halves(self) -> [Story; 2] { [@setup, @punchline] }
 
+pub fn Joke.title(self) -> Text { "{@setup.title} + {@punchline.title}" }
+
 pub fn Joke.has(self, story: Story) -> Bool { story == @setup or story == @punchline }
 
 // Two incidents with something in common make a better joke.

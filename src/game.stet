@@ -1,25 +1,38 @@
 // The state of the interface, and what the player can do to it.
+import random
+import ./act { Act, Joke }
 import ./day { Day }
+import ./hall { Seating }
 import ./stories { Story }
 import ./village { Place }
 
-pub type Screen = village | telling
+pub type Screen = village | telling | notebook
 
 pub data Game {
   number: u64,
   today: Day,
+  seating: Seating,
+  routine: Act,
   screen: Screen = :village,
   // Where the comic is walking to by themselves.
   destination: Place? = none,
   // The selected row of `stories()`.
   cursor: Size = 0,
+  // The first half of the joke that's being written.
+  setup: Story? = none,
   // Why the last key did nothing.
   notice: Text = "",
 }
 
-pub fn Game.new(number: u64) -> Game { Game { number, today: Day.new(number) } }
+pub fn Game.new(number: u64) -> Game {
+  var seating = Seating.new(), rng = random.stream(number, 1)
+  seating.shuffle(edit rng)
+  Game { number, today: Day.new(number), seating, routine: Act.new() }
+}
 
 pub fn Game.stories(self) -> List<Story> { @today.talk.stories_of(:comic) }
+
+pub fn Game.selected(self) -> Story? { @stories().get(@cursor) }
 
 // Takes one pace toward the destination.
 pub fn Game.travel(edit self) {
@@ -45,4 +58,23 @@ pub fn Game.offer_stories(edit self) {
 pub fn Game.tell_selected(edit self) {
   @screen = :village
   @today.tell(@stories()[@cursor]) catch refusal { @notice = refusal.message }
+}
+
+// Makes the selected story a setup, or the punchline for the one that's already been picked.
+pub fn Game.pick_selected(edit self) {
+  story = @selected() else return
+  if @setup.take() is some(setup) {
+    @routine.add(@today.talk, Joke { setup, punchline: story }) catch refusal {
+      @notice = refusal.message
+    }
+  } else if @routine.jokes.size == act.max_jokes {
+    @notice = act.Refusal.full.message
+  } else {
+    @setup = story
+  }
+}
+
+// If a joke is half written, this only abandons it.
+pub fn Game.leave_notebook(edit self) {
+  if @setup.take() is none { @screen = :village }
 }

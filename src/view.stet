@@ -1,9 +1,11 @@
 // Chooses the screen, and draws what every screen has: a title bar, and a line that lists its keys.
 import extra/term_ui as ui
 import extra/tui { Run, Style }
+import ./act
 import ./clock
 import ./game { Game }
 import ./screens/daytime
+import ./screens/notebook
 import ./screens/palette
 import ./village
 
@@ -31,6 +33,10 @@ fn current_screen(edit state: Game) {
       daytime.draw(state.today)
       daytime.telling_dialog(edit state)
     }
+    :notebook => {
+      notebook.draw(edit state)
+      notebook.handle_keys(edit state)
+    }
   }
 }
 
@@ -44,14 +50,16 @@ fn title_bar(state: Game) {
 
 fn progress(state: Game) -> Text {
   collected = state.stories().size.with_noun("story", "stories")
-  "{collected} · show at {clock.format(clock.showtime)}"
+  "{collected} · {state.routine.jokes.size} of {act.max_jokes} jokes · show at {clock.format(clock.showtime)}"
 }
 
 // Returns the keys that work now. Each entry is a key, a space and what the key does.
 fn key_guide(state: Game) -> Str {
   match state.screen {
-    :village => "←↑↓→ walk|0-9 go to|Space wait|a ask|t tell|q quit"
+    :village => "←↑↓→ walk|0-9 go to|Space wait|a ask|t tell|n notebook|q quit"
     :telling => "↑↓ choose|Enter tell everyone within earshot|Esc never mind"
+    :notebook if state.setup is not none => "↑↓ choose|Enter use as the punchline|Esc never mind"
+    :notebook => "↑↓ choose|Enter start a joke|1-5 drop one|Esc close"
   }
 }
 

@@ -1,6 +1,8 @@
+import ./people
 import ./screens/map
 
 const up = "\x1b[A"
+const down = "\x1b[B"
 const escape = "\x1b"
 
 // A game on a screen of 80 by 24, with no terminal.
@@ -71,4 +73,30 @@ test "a story that was witnessed can be told, or not" {
   expect player.press("t").contains("Tell which story?")
   expect not player.press(escape).contains("You tell")
   expect player.press("t\r").contains("You tell")
+}
+
+test "the notebook shows each resident's count of hearings" {
+  var player = Player.new(1)
+  player.collect(1)
+  screen = player.press("t\rt\rn")
+  talk = player.state.today.talk
+  for story in player.state.stories() {
+    counts = people.everyone[..12].map(person => {
+      if talk.knows(person, story) { "{talk.hearings(person, story)}" } else { "·" }
+    })
+
+    expect screen.lines()
+      .any(line => line.contains(story.title) and line.contains(counts.join(" ")))
+  }
+}
+
+test "two picks make a joke, and its number drops it" {
+  var player = Player.new(1)
+  player.collect(2)
+  known = player.state.stories()
+  title = "1. {known[0].title} + {known[1].title}"
+  expect player.press("n\r\r").contains("two different stories")
+  expect player.press("\r{down}\r").contains(title)
+  expect not player.press("1").contains(title)
+  expect player.press(escape).contains("Within earshot")
 }

@@ -53,6 +53,7 @@ pub fn handle_keys(edit state: Game) {
   if ui.is_pressed(:char(' ')) { state.today.wait(waiting_minutes) }
   if ui.is_pressed(:char('a')) { state.ask() }
   if ui.is_pressed(:char('t')) { state.offer_stories() }
+  if ui.is_pressed(:char('n')) { state.screen = :notebook }
 }
 
 fn hunches(today: Day) {

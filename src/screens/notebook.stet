@@ -1,0 +1,118 @@
+// The comic's notebook: who knows each story, who will sit where, and the act so far.
+import extra/term_ui as ui
+import extra/tui { Run, Style }
+import /src/act { Joke }
+import /src/game { Game }
+import /src/hearsay { Hearsay }
+import /src/people { Resident }
+import /src/show
+import /src/stories { Story }
+import ./palette
+
+const title_width = 19
+const theme_width = 8
+const seat_width = 7
+
+pub fn draw(edit state: Game) {
+  known = state.stories()
+  ui.row(height: :fixed(Resident.all.size + 1), gap: 1, () => {
+    ui.column(width: :fixed(title_width + theme_width + 2 * Resident.all.size), () => {
+      initials = Resident.all.map(resident => resident.initial()).join(" ")
+      heading = "  Story".pad_end(title_width) + "Theme".pad_end(theme_width) + initials
+      ui.label(heading, style: palette.heading)
+      state.cursor = ui.list("notes", known.size, state.cursor, at => story_row(state, known[at]))
+    })
+
+    ui.column(width: :fill, () => seating_plan(state))
+  })
+
+  ui.label(
+    "A number counts hearings. 0 only saw it, · doesn't know it, {show.too_often}+ is sick of it.",
+    style: palette.muted,
+  )
+  ui.label(
+    if state.selected() is some(story) { stories.account(story) } else { "No stories yet." },
+    style: palette.notable,
+  )
+  ui.separator()
+  running_order(state)
+}
+
+pub fn handle_keys(edit state: Game) {
+  if ui.is_pressed(:enter) { state.pick_selected() }
+  if ui.is_pressed(:escape) or ui.is_pressed(:char('n')) { state.leave_notebook() }
+  for at in 0..state.routine.jokes.size {
+    if ui.is_pressed(:char(Char("12345"[at]))) { state.routine.remove(at) }
+  }
+}
+
+fn story_row(state: Game, story: Story) {
+  mark = if state.setup == story { "▸" } else { " " }
+  var runs: List<Run> = [
+    Run { text: "{mark} {story.title.pad_end(title_width - 2)}" },
+    Run {
+      text: story.theme.name.pad_end(theme_width),
+      style: if state.setup?.theme == story.theme { palette.notable } else { palette.muted },
+    },
+  ]
+
+  for resident in Resident.all { runs.push(tally(state.today.talk, resident, story)) }
+  ui.styled_text(runs, wraps: false)
+}
+
+fn tally(talk: Hearsay, resident: Resident, story: Story) -> Run {
+  if not talk.knows(:resident(resident), story) { return Run { text: "· ", style: palette.muted } }
+  hearings = talk.hearings(:resident(resident), story)
+  Run { text: "{hearings}".pad_end(2), style: tally_style(show.too_often - hearings) }
+}
+
+table tally_style(patience: Int) -> Style {
+  2..  => palette.good
+  1    => palette.notable
+  else => palette.bad
+}
+
+fn seating_plan(state: Game) {
+  ui.label("Tonight's seats", style: palette.heading)
+  ui.canvas(
+    (edit frame) => for resident in Resident.all {
+      seat = state.seating.seat_of(resident)
+      (left, top) = (seat.column * seat_width, 1 + seat.row * 3)
+      frame.put(left, top, resident.label, palette.plain)
+      frame.put_row(left, top + 1, [outlook(state, resident)])
+    }
+  )
+
+  ui.text("A laugher whispers one half to each puzzled neighbor.", style: palette.muted)
+}
+
+// Says how this resident would take the joke that's being written, or else the selected story.
+fn outlook(state: Game, resident: Resident) -> Run {
+  story = state.selected() else return Run { text: "" }
+  talk = state.today.talk
+  setup = state.setup else story
+  if setup == story { return tally(talk, resident, story) }
+  joke = Joke { setup, punchline: story }
+  match show.first_reaction(talk, joke, resident) {
+    :laughs_first | :laughs_late => Run { text: "laughs", style: palette.good }
+    :groans(_, _) => Run { text: "groans", style: palette.bad }
+    :puzzled if joke.halves().any(half => talk.knows(:resident(resident), half)) => Run {
+      text: "half",
+      style: palette.notable,
+    }
+    :puzzled => Run { text: "blank", style: palette.muted }
+  }
+}
+
+fn running_order(state: Game) {
+  ui.label("Your act", style: palette.heading)
+  for at, joke in state.routine.jokes {
+    bonus = if joke.is_neat() { " (shared theme: {joke.setup.theme.name})" } else { "" }
+    ui.label("{at + 1}. {joke.title()}{bonus}")
+  }
+
+  if state.routine.jokes.size < act.max_jokes {
+    draft = if state.setup is some(setup) { "{setup.title} + …" } else { "…" }
+    ui.label("{state.routine.jokes.size + 1}. {draft}", style: palette.muted)
+  }
+}
