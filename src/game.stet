@@ -1,12 +1,15 @@
 // The state of the interface, and what the player can do to it.
 import random
 import ./act { Act, Joke }
+import ./clock
 import ./day { Day }
 import ./hall { Seating }
+import ./performance { Performance }
+import ./show { Show }
 import ./stories { Story }
 import ./village { Place }
 
-pub type Screen = village | telling | notebook
+pub type Screen = village | telling | notebook | stage(Performance) | review(Show)
 
 pub data Game {
   number: u64,
@@ -77,4 +80,20 @@ pub fn Game.pick_selected(edit self) {
 // If a joke is half written, this only abandons it.
 pub fn Game.leave_notebook(edit self) {
   if @setup.take() is none { @screen = :village }
+}
+
+pub fn Game.wait_for_showtime(edit self) { @today.wait(clock.showtime - @today.now) }
+
+pub fn Game.go_on_stage(edit self) {
+  @wait_for_showtime()
+  evening = Show.new(@today.talk, @seating)
+  @screen = if performance.start(evening, @routine.jokes) is some(live) {
+    :stage(live)
+  } else {
+    :review(evening)
+  }
+}
+
+pub fn Game.continue_show(edit self) {
+  if edit @screen is :stage(live) and not live.advance() { @screen = :review(live.evening) }
 }

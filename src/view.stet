@@ -7,6 +7,8 @@ import ./game { Game }
 import ./screens/daytime
 import ./screens/notebook
 import ./screens/palette
+import ./screens/paper
+import ./screens/stage
 import ./village
 
 pub fn draw(edit state: Game) {
@@ -37,6 +39,11 @@ fn current_screen(edit state: Game) {
       notebook.draw(edit state)
       notebook.handle_keys(edit state)
     }
+    :stage(live) => {
+      stage.draw(live)
+      if ui.is_pressed(:char(' ')) or ui.is_pressed(:enter) { state.continue_show() }
+    }
+    :review(evening) => paper.draw(evening)
   }
 }
 
@@ -49,6 +56,8 @@ fn title_bar(state: Game) {
 }
 
 fn progress(state: Game) -> Text {
+  if state.screen is :stage(live) { return "joke {live.at + 1} of {live.jokes.size}" }
+  if state.screen is :review(_) { return "day {state.number}" }
   collected = state.stories().size.with_noun("story", "stories")
   "{collected} · {state.routine.jokes.size} of {act.max_jokes} jokes · show at {clock.format(clock.showtime)}"
 }
@@ -59,7 +68,9 @@ fn key_guide(state: Game) -> Str {
     :village => "←↑↓→ walk|0-9 go to|Space wait|a ask|t tell|n notebook|q quit"
     :telling => "↑↓ choose|Enter tell everyone within earshot|Esc never mind"
     :notebook if state.setup is not none => "↑↓ choose|Enter use as the punchline|Esc never mind"
-    :notebook => "↑↓ choose|Enter start a joke|1-5 drop one|Esc close"
+    :notebook => "↑↓ choose|Enter start a joke|1-5 drop one|s showtime|Esc close"
+    :stage(_) => "Space go on|q quit"
+    :review(_) => "↑↓ scroll|PgUp/PgDn turn the page|q quit"
   }
 }
 

@@ -1,3 +1,4 @@
+import ./patter
 import ./people
 import ./screens/map
 
@@ -99,4 +100,26 @@ test "two picks make a joke, and its number drops it" {
   expect player.press("\r{down}\r").contains(title)
   expect not player.press("1").contains(title)
   expect player.press(escape).contains("Within earshot")
+}
+
+test "a joke goes from the notebook to the stage, and then into the paper" {
+  var player = Player.new(1)
+  player.collect(2)
+  known = player.state.stories()
+  listener = player.state.today.company()[0]
+  opening = player.press("t\rn\r{down}\rs")
+  expect opening.contains(patter.setup(known[0]).first_bytes(40)) and not opening.contains("HA HA")
+  landing = player.press(" ")
+  expect landing.contains(patter.punchline(known[1]).first_bytes(40)) and landing.contains("HA HA")
+  expect player.press(" ").contains("psst")
+
+  player.session.resize((80, 100))
+  page = player.press(" ")
+  expect page.contains("Bugle") and page.contains("{listener.label} laughed at once.")
+  expect page.contains("saw it")
+}
+
+test "an empty act gets a review too" {
+  var player = Player.new(1)
+  expect player.press("ns").contains("The comic told no jokes.")
 }

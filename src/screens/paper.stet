@@ -1,0 +1,41 @@
+// The review, as a page of the local paper.
+import extra/term_ui as ui
+import /src/review { Mention }
+import /src/show { Show }
+import /src/village
+import ./palette
+
+pub fn draw(evening: Show) {
+  stars = review.stars(evening.points())
+  rating = "★".repeat(stars) + "☆".repeat(5 - stars)
+  ui.label("~ The {village.name} Bugle ~", style: palette.muted, align: :center)
+  ui.label(review.headline(stars), style: palette.strong, align: :center)
+  ui.label(
+    "{rating}  {evening.points().with_noun("point", "points")}",
+    style: palette.notable,
+    align: :center,
+  )
+  ui.separator()
+  ui.scroll("review", () => {
+    if evening.receptions.is_empty() { ui.text("The comic told no jokes. The raffle began early.") }
+    for at, reception in evening.receptions {
+      points = reception.points().with_noun("point", "points")
+      ui.label("{at + 1}. {reception.joke.title()} ({points})", style: palette.heading)
+      for mention in review.mentions(evening, at) { paragraph(mention) }
+      ui.label("")
+    }
+  })
+}
+
+fn paragraph(mention: Mention) {
+  ui.label(
+    mention.summary,
+    style: if mention.origins.is_empty() { palette.muted } else { palette.strong },
+  )
+  for origin in mention.origins {
+    ui.row(() => {
+      ui.label("  {origin.story.title}", style: palette.notable, width: :fixed(20))
+      ui.text(origin.account, width: :fill)
+    })
+  }
+}
