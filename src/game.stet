@@ -11,12 +11,16 @@ import ./village { Place }
 
 pub type Screen = village | telling | notebook | stage(Performance) | review(Show)
 
+pub type Question = quit | skip_day | short_act | new_day
+
 pub data Game {
   number: u64,
   today: Day,
   seating: Seating,
   routine: Act,
   screen: Screen = :village,
+  question: Question? = none,
+  shows_help: Bool = false,
   // Where the comic is walking to by themselves.
   destination: Place? = none,
   // The selected row of `stories()`.
@@ -84,8 +88,17 @@ pub fn Game.leave_notebook(edit self) {
 
 pub fn Game.wait_for_showtime(edit self) { @today.wait(clock.showtime - @today.now) }
 
+pub fn Game.request_show(edit self) {
+  if not @today.is_over() {
+    @question = :skip_day
+  } else if @routine.jokes.size < act.max_jokes {
+    @question = :short_act
+  } else {
+    @go_on_stage()
+  }
+}
+
 pub fn Game.go_on_stage(edit self) {
-  @wait_for_showtime()
   evening = Show.new(@today.talk, @seating)
   @screen = if performance.start(evening, @routine.jokes) is some(live) {
     :stage(live)

@@ -38,6 +38,7 @@ fn run_on_screen(edit state: Game) -> ui.Ending {
 fn main() -> u8 {
   options = cli.read<Options>("you-had-to-be-there") catch e { return cli.report(e) }
   var state = Game.new(options.day else u64(Random.below(random_days)))
+  state.shows_help = true
   ending = run_on_screen(edit state) catch e {
     return io.report(1, "you-had-to-be-there: can't use the terminal: {e}")
   }

@@ -5,13 +5,25 @@ import ./act
 import ./clock
 import ./game { Game }
 import ./screens/daytime
+import ./screens/help
 import ./screens/notebook
 import ./screens/palette
 import ./screens/paper
+import ./screens/questions
 import ./screens/stage
 import ./village
 
+const min_columns = 80
+const min_rows = 24
+
 pub fn draw(edit state: Game) {
+  ui.with_size((columns, rows) => {
+    if columns >= min_columns and rows >= min_rows { return draw_game(edit state) }
+    ui.text("Make the terminal at least {min_columns} by {min_rows}, or press Ctrl-C to quit.")
+  })
+}
+
+fn draw_game(edit state: Game) {
   // Any key interrupts a walk and dismisses a notice, and then does its own job.
   ui.intercept_keys(_ => {
     state.destination = none
@@ -22,14 +34,28 @@ pub fn draw(edit state: Game) {
   title_bar(state)
   ui.column(height: :fill, () => current_screen(edit state))
   status_line(state)
-  if ui.is_pressed(:char('q')) { ui.quit() }
+  if ui.is_pressed(:char('q')) { state.question = :quit }
+  if ui.is_pressed(:char('?')) { state.shows_help = not state.shows_help }
+  if state.question is some(question) { questions.ask(edit state, question) }
 }
 
+fn is_continued() -> Bool { ui.is_pressed(:char(' ')) or ui.is_pressed(:enter) }
+
 fn current_screen(edit state: Game) {
+  if state.shows_help {
+    help.draw()
+    if is_continued() or ui.is_pressed(:escape) { state.shows_help = false }
+    return
+  }
+
   match state.screen {
     :village => {
       daytime.draw(state.today)
-      daytime.handle_keys(edit state)
+      if state.today.is_over() {
+        questions.call_backstage(edit state)
+      } else {
+        daytime.handle_keys(edit state)
+      }
     }
     :telling => {
       daytime.draw(state.today)
@@ -41,9 +67,12 @@ fn current_screen(edit state: Game) {
     }
     :stage(live) => {
       stage.draw(live)
-      if ui.is_pressed(:char(' ')) or ui.is_pressed(:enter) { state.continue_show() }
+      if is_continued() { state.continue_show() }
     }
-    :review(evening) => paper.draw(evening)
+    :review(evening) => {
+      paper.draw(evening)
+      if ui.is_pressed(:char('p')) { state.question = :new_day }
+    }
   }
 }
 
@@ -64,13 +93,16 @@ fn progress(state: Game) -> Text {
 
 // Returns the keys that work now. Each entry is a key, a space and what the key does.
 fn key_guide(state: Game) -> Str {
+  if state.question is not none { return "y yes|n no" }
+  if state.shows_help { return "Enter play|q quit" }
   match state.screen {
-    :village => "←↑↓→ walk|0-9 go to|Space wait|a ask|t tell|n notebook|q quit"
+    :village if state.today.is_over() => "Enter go backstage|q quit"
+    :village => "←↑↓→ walk|0-9 go to|Space wait|a ask|t tell|n notebook|? help|q quit"
     :telling => "↑↓ choose|Enter tell everyone within earshot|Esc never mind"
     :notebook if state.setup is not none => "↑↓ choose|Enter use as the punchline|Esc never mind"
     :notebook => "↑↓ choose|Enter start a joke|1-5 drop one|s showtime|Esc close"
     :stage(_) => "Space go on|q quit"
-    :review(_) => "↑↓ scroll|PgUp/PgDn turn the page|q quit"
+    :review(_) => "↑↓ scroll|PgUp/PgDn turn the page|p play again|q quit"
   }
 }
 

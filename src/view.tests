@@ -1,3 +1,4 @@
+import random
 import ./patter
 import ./people
 import ./screens/map
@@ -107,7 +108,7 @@ test "a joke goes from the notebook to the stage, and then into the paper" {
   player.collect(2)
   known = player.state.stories()
   listener = player.state.today.company()[0]
-  opening = player.press("t\rn\r{down}\rs")
+  opening = player.press("t\rn\r{down}\rsysy")
   expect opening.contains(patter.setup(known[0]).first_bytes(40)) and not opening.contains("HA HA")
   landing = player.press(" ")
   expect landing.contains(patter.punchline(known[1]).first_bytes(40)) and landing.contains("HA HA")
@@ -121,5 +122,71 @@ test "a joke goes from the notebook to the stage, and then into the paper" {
 
 test "an empty act gets a review too" {
   var player = Player.new(1)
-  expect player.press("ns").contains("The comic told no jokes.")
+  expect player.press("nsysy").contains("The comic told no jokes.")
+}
+
+test "quitting asks first" {
+  var player = Player.new(1)
+  expect player.press("q").contains("Leave the village?")
+  _ = player.press("n")
+  expect not player.session.has_quit() and player.state.screen is :village
+  _ = player.press("qy")
+  expect player.session.has_quit()
+}
+
+test "at seven, the comic is called backstage" {
+  var player = Player.new(1)
+  player.state.today.wait(595)
+  expect player.press("  1j").contains("Seven o'clock")
+  expect player.press("\r").contains("Your act")
+}
+
+test "another day can follow the review" {
+  var player = Player.new(1)
+  expect player.press("nsysypy").contains("9:00am") and player.state.number == 2
+}
+
+test "all of the help fits on the screen" {
+  var player = Player.new(1)
+  expect player.press("?").contains("costs you 2.")
+  expect player.press("\r").contains("Within earshot")
+}
+
+test "the game waits while the terminal is too small" {
+  var player = Player.new(1)
+  player.session.resize(each((79, 24), (80, 23)))
+  expect player.press(" ").contains("at least 80 by 24")
+  player.session.resize((80, 24))
+  expect player.press("").contains("9:00am")
+}
+
+test "random keys lead through a whole day to a review" {
+  seed = u64(each(0..4))
+  var player = Player.new(seed), rng = random.new(seed)
+  moves: List<Text> = [
+    up,
+    down,
+    escape,
+    "\r",
+    " ",
+    "a",
+    "t",
+    "n",
+    "?",
+    "h",
+    "1",
+    "3",
+    "5",
+    "6",
+    "0",
+  ]
+  player.collect(3)
+  for turn in 0..5000 {
+    if player.state.screen is :review(_) { break }
+    key: Text = if turn > 300 and rng.chance(0.2) { "sy" } else { moves[rng.below(moves.size)] }
+    _ = player.press(key)
+    player.finish_walk()
+  }
+
+  expect player.state.screen is :review(_)
 }

@@ -29,10 +29,12 @@ fn main() {
   :started(child) = exec.start(program, options) else panic("it didn't start")
   terminal = Exec.stream(child, :input) else panic("it has no terminal")
   var screen = tui.Pane.new(80, 24, 0)
-  wait_for(terminal, edit screen, "9:00am")
+  wait_for(terminal, edit screen, "traveling comic")
+  terminal.add("\r".bytes)
+  wait_for(terminal, edit screen, "bakery")
   terminal.add("\x1b[A".bytes)
   wait_for(terminal, edit screen, "9:01am")
-  terminal.add("q".bytes)
+  terminal.add("qy".bytes)
 
   // Read to the end, since it can't end while the terminal's buffer is full.
   while tasks.limit_waits(10s, () => terminal.next()) is not none {}

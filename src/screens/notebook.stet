@@ -40,7 +40,7 @@ pub fn draw(edit state: Game) {
 
 pub fn handle_keys(edit state: Game) {
   if ui.is_pressed(:enter) { state.pick_selected() }
-  if ui.is_pressed(:char('s')) { state.go_on_stage() }
+  if ui.is_pressed(:char('s')) { state.request_show() }
   if ui.is_pressed(:escape) or ui.is_pressed(:char('n')) { state.leave_notebook() }
   for at in 0..state.routine.jokes.size {
     if ui.is_pressed(:char(Char("12345"[at]))) { state.routine.remove(at) }

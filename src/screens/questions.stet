@@ -1,0 +1,38 @@
+// The dialogs that ask before something that can't be undone.
+import extra/term_ui as ui
+import /src/game { Game, Question }
+import ./palette
+
+table wording(question: Question) -> (Str, Str) {
+  :quit      => ("Leave the village?", "The game isn't saved.")
+  :skip_day  => ("Wait backstage until seven?", "The village will carry on without you.")
+  :short_act => ("Go on with a short act?", "There's room for more jokes.")
+  :new_day   => ("Start another day?", "This review will be thrown away.")
+}
+
+pub fn ask(edit state: Game, question: Question) {
+  (title, detail) = wording(question)
+  ui.dialog("question", title, () => {
+    ui.text(detail)
+    ui.label("y yes   n no", style: palette.heading)
+    if ui.is_pressed(:char('n')) or ui.is_pressed(:escape) { state.question = none }
+    if ui.is_pressed(:char('y')) {
+      state.question = none
+      match question {
+        :quit => ui.quit()
+        :skip_day => state.wait_for_showtime()
+        :short_act => state.go_on_stage()
+        :new_day => state = Game.new(state.number +% 1)
+      }
+    }
+  })
+}
+
+// This waits for Enter, so that a key that's held down at seven doesn't act in the notebook.
+pub fn call_backstage(edit state: Game) {
+  ui.dialog("showtime", "Seven o'clock", () => {
+    ui.text("Everyone is heading for the hall. Press Enter to go backstage and finish your act.")
+    if ui.is_pressed(:enter) { state.screen = :notebook }
+    if ui.is_pressed(:char('q')) { state.question = :quit }
+  })
+}
