@@ -85,7 +85,10 @@ fn title_bar(state: Game) {
 }
 
 fn progress(state: Game) -> Text {
-  if state.screen is :stage(live) { return "joke {live.at + 1} of {live.jokes.size}" }
+  if state.screen is :stage(live) {
+    return "{live.joke().title()} · joke {live.at + 1} of {live.jokes.size}"
+  }
+
   if state.screen is :review(_) { return "day {state.number}" }
   collected = state.stories().size.with_noun("story", "stories")
   "{collected} · {state.routine.jokes.size} of {act.max_jokes} jokes · show at {clock.format(clock.showtime)}"

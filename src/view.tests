@@ -92,6 +92,21 @@ test "the notebook shows each resident's count of hearings" {
   }
 }
 
+test "a count of ten or more is shown in full on the seating plan" {
+  var player = Player.new(1)
+  player.collect(1)
+  story = player.state.stories()[0]
+  while player.state.today.talk.hearings(:resident(:bert), story) < 10 {
+    _ = player.press("0")
+    player.finish_walk()
+    _ = player.press(if player.state.today.company().has(:bert) { "t\r" } else { " " })
+  }
+
+  count = player.state.today.talk.hearings(:resident(:bert), story)
+  rows = player.press("n").lines()[2..12].join("\n")
+  expect rows.contains("+ ") and rows.words().has("{count}")
+}
+
 test "two picks make a joke, and its number drops it" {
   var player = Player.new(1)
   player.collect(2)
@@ -163,23 +178,7 @@ test "the game waits while the terminal is too small" {
 test "random keys lead through a whole day to a review" {
   seed = u64(each(0..4))
   var player = Player.new(seed), rng = random.new(seed)
-  moves: List<Text> = [
-    up,
-    down,
-    escape,
-    "\r",
-    " ",
-    "a",
-    "t",
-    "n",
-    "?",
-    "h",
-    "1",
-    "3",
-    "5",
-    "6",
-    "0",
-  ]
+  moves = "{up},{down},{escape},\r, ,a,t,n,?,h,1,3,5,6,0".split(',').list()
   player.collect(3)
   for turn in 0..5000 {
     if player.state.screen is :review(_) { break }

@@ -15,7 +15,7 @@ const chatter_minutes = 6
 table look(terrain: Terrain) -> (Str, u8) {
   :grass   => ("  ", 65)
   :flowers => ("*,", 175)
-  :crops   => ("\"\"", 142)
+  :crops   => ("vv", 142)
   :lane    => ("░░", 101)
   :floor   => ("  ", 137)
   :wall    => ("██", wall_color)

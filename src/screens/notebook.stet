@@ -57,14 +57,23 @@ fn story_row(state: Game, story: Story) {
     },
   ]
 
-  for resident in Resident.all { runs.push(tally(state.today.talk, resident, story)) }
+  for resident in Resident.all {
+    cell = tally(state.today.talk, resident, story)
+
+    // Two digits would run into the next column. The seating plan has room for them.
+    runs.push(Run {
+      text: if cell.text.char_count() > 1 { "+ " } else { "{cell.text} " },
+      style: cell.style,
+    })
+  }
+
   ui.styled_text(runs, wraps: false)
 }
 
 fn tally(talk: Hearsay, resident: Resident, story: Story) -> Run {
-  if not talk.knows(:resident(resident), story) { return Run { text: "· ", style: palette.muted } }
+  if not talk.knows(:resident(resident), story) { return Run { text: "·", style: palette.muted } }
   hearings = talk.hearings(:resident(resident), story)
-  Run { text: "{hearings}".pad_end(2), style: tally_style(show.too_often - hearings) }
+  Run { text: "{hearings}", style: tally_style(show.too_often - hearings) }
 }
 
 table tally_style(patience: Int) -> Style {

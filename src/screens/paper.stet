@@ -21,17 +21,17 @@ pub fn draw(evening: Show) {
     for at, reception in evening.receptions {
       points = reception.points().with_noun("point", "points")
       ui.label("{at + 1}. {reception.joke.title()} ({points})", style: palette.heading)
-      for mention in review.mentions(evening, at) { paragraph(mention) }
+      mentions = review.mentions(evening, at)
+      for mention in mentions.filter(each => not each.origins.is_empty()) { paragraph(mention) }
+      unamused = mentions.filter(each => each.origins.is_empty()).map(each => each.summary)
+      if not unamused.is_empty() { ui.text(unamused.join(" "), style: palette.muted) }
       ui.label("")
     }
   })
 }
 
 fn paragraph(mention: Mention) {
-  ui.label(
-    mention.summary,
-    style: if mention.origins.is_empty() { palette.muted } else { palette.strong },
-  )
+  ui.label(mention.summary, style: palette.strong)
   for origin in mention.origins {
     ui.row(() => {
       ui.label("  {origin.story.title}", style: palette.notable, width: :fixed(20))
