@@ -69,7 +69,7 @@ fn destination(today: Day, style: Style) -> Spot {
 }
 
 // Performs whichever new joke would do best, until the act is full.
-fn points(seed: u64, style: Style) -> Int {
+fn play(seed: u64, style: Style) -> Show {
   var today = Day.new(seed), seating = Seating.new(), rng = random.new(seed)
   while not today.is_over() { take_turn(edit today, style) }
   seating.shuffle(edit rng)
@@ -87,11 +87,11 @@ fn points(seed: u64, style: Style) -> Int {
     evening.perform(unused.remove(best))
   }
 
-  evening.points()
+  evening
 }
 
 fn typical_stars(style: Style) -> Size {
-  scores = List.filled_by(9, seed => points(u64(seed), style))
+  scores = List.filled_by(9, seed => play(u64(seed), style).points())
   review.stars(scores.sum() / scores.size)
 }
 
@@ -99,3 +99,13 @@ test "standing about earns one star" { expect typical_stars(:idler) == 1 }
 test "wearing out two stories earns no stars" { expect typical_stars(:bore) == 0 }
 test "collecting stories earns two stars" { expect typical_stars(:listener) == 2 }
 test "spreading them with care earns four stars" { expect typical_stars(:spreader) == 4 }
+
+test "after a whole day, the review traces every laugh to an eyewitness" {
+  evening = play(u64(each(0..3)), each(Style.all))
+  for at, reception in evening.receptions {
+    for mention in review.mentions(evening, at) {
+      traced = mention.origins.count(origin => origin.account.count("saw it") == 1)
+      expect traced == if reception.of(mention.resident).is_laugh() { 2 } else { 0 }
+    }
+  }
+}

@@ -1,4 +1,4 @@
-// you-had-to-be-there
+// you-had-to-be-there [DAY]
 //
 // Plays the game on the terminal until the player quits.
 import cli
@@ -11,10 +11,10 @@ import ./view
 
 // Wander a village collecting incidents for tonight's comedy act.
 data Options {
-  day: u64?,  // play day number N, which always has the same mishaps
+  day: u64?,  // the number of a day to replay, as shown above its review
 }
 
-Options is cli.Cli
+Options is cli.Cli { day as "DAY" }
 
 // A day that's chosen at random has a number that's short enough to pass on to a friend.
 const random_days = 100_000

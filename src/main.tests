@@ -36,3 +36,16 @@ test "it says so if there's no terminal" {
   Terminal.attached = false
   expect main() == 1 and Log.lines.any(line => line.contains("can't use the terminal"))
 }
+
+test "a number chooses the day" {
+  run_as_written()
+  Env.arguments = ["18446744073709551615"]
+  Stdin.after(1s, "\rnsysy")
+  Stdin.after(2s, "pyqy")
+  expect main() == 0 and Stdout.out.contains("18446744073709551615") and Log.lines.is_empty()
+}
+
+test "a day that isn't a number from 0 up is refused" {
+  Env.arguments = [each("-1", "monday", "18446744073709551616")]
+  expect main() == 2
+}

@@ -1,11 +1,21 @@
-// Types into the built program, PROGRAM, on a terminal of its own, and checks what it draws.
-//
-// Keep this to starting, a key or two and quitting. Test whole screens with a ui.Session.
+// Plays a short game in the built program, PROGRAM, on a terminal of its own.
 import exec
 import net
 import settings
 import tasks
 import extra/tui
+
+// The keys to type, and what should then appear.
+const playthrough: List<(Text, Text)> = [
+  ("", "traveling comic"),
+  ("\r   ", "6 green in 17 min"),
+  ("6", "Gus constable"),
+  ("    ", "You were there! Gus showed off his new handcuffs"),
+  ("1", "Agnes baker"),
+  ("t\r", "You tell Agnes and Bert about Gus's handcuffs."),
+  ("n", "Tonight's seats"),
+  ("sysy", "The Much Muttering Bugle"),
+]
 
 // Plays the program's output on `screen`, which is a terminal emulator, until that shows `text`.
 fn wait_for(terminal: net.Conn, edit screen: tui.Pane, text: Str) {
@@ -25,15 +35,14 @@ fn main() {
     input_permit: exec.any_input(),
   }
 
-  // To pass arguments, write "{program} ARG" in place of `program`.
-  :started(child) = exec.start(program, options) else panic("it didn't start")
+  :started(child) = exec.start("{program} 7", options) else panic("it didn't start")
   terminal = Exec.stream(child, :input) else panic("it has no terminal")
   var screen = tui.Pane.new(80, 24, 0)
-  wait_for(terminal, edit screen, "traveling comic")
-  terminal.add("\r".bytes)
-  wait_for(terminal, edit screen, "bakery")
-  terminal.add("\x1b[A".bytes)
-  wait_for(terminal, edit screen, "9:01am")
+  for (keys, text) in playthrough {
+    terminal.add(keys.bytes)
+    wait_for(terminal, edit screen, text)
+  }
+
   terminal.add("qy".bytes)
 
   // Read to the end, since it can't end while the terminal's buffer is full.
