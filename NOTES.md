@@ -14,3 +14,16 @@
 5. Anyone who has heard either story too often groans. Everyone else who knows both halves laughs first.
 6. Only those who laughed first whisper, and only to their neighbors.
 7. A mishap is seen, and a story is heard, by whoever is nearby and by nobody else.
+
+## Other rules
+- The day runs from 9:00am to 7:00pm. An action that's refused takes no time, and one that starts before seven still counts in full.
+- Each of the twelve residents has one mishap a day, out of two. Routines are the same every day.
+- "Nearby" means in the same building, or both outdoors and within about three paces.
+- The comic senses a mishap 30 minutes ahead, and learns where a missed one happened, but not what it was.
+- Residents don't volunteer their own mishaps, or a story that they've already shared with everyone present. If asked, they own up once they have nothing else to tell.
+- Bystanders hear the answer when the comic asks, and it counts as a hearing for them.
+- The notebook shows tonight's seats, and every resident's true count for each story that the comic knows. A count of ten or more is a + in the grid, and is given in full on the seating plan.
+- A pair of stories makes only one joke, in either order. An act may be short, or empty.
+- A whisper explains the setup first, and nobody is whispered a half that they know. Groaners get no whispers.
+- The stars begin at 1, 40, 75, 105 and 130 points.
+- Playing again starts the day with the next number.
