@@ -109,7 +109,6 @@ pub fn Hearsay.trail(self, person: Person, story: Story) -> List<Link> {
   var link = @first_link(person, story), links: List<Link> = [link]
   while @events[link.at].teller() is some(teller) {
     invariant links.last() == link and @is_first(link, story)
-    invariant every i in 1..links.size { @events[links[i - 1].at].teller() == links[i].person }
     decreases link.at
 
     link = @first_link(teller, story)

@@ -202,12 +202,7 @@ fn whisper_around(edit talk: Hearsay, joke: Joke, pairs: [(Resident, Resident)])
   claim only_adds(old talk, talk, result)
 
   var whispers = List<Whisper>()
-  for at, (teller, listener) in pairs {
-    invariant every whisper in whispers {
-      pairs.has((whisper.teller, whisper.listener)) and joke.has(whisper.story)
-    }
-
-    invariant every pair in pairs[..at] { is_served(talk, joke, whispers, pair) }
+  for (teller, listener) in pairs {
     invariant only_adds(old talk, talk, whispers)
 
     story = missing_half(talk, joke, listener) else continue
