@@ -1,4 +1,5 @@
 import random
+import ./diary
 import ./patter
 import ./people
 import ./screens/map
@@ -6,6 +7,7 @@ import ./screens/map
 const up = "\x1b[A"
 const down = "\x1b[B"
 const escape = "\x1b"
+const go_backstage = "nsy"
 
 // A game on a screen of 80 by 24, with no terminal.
 type Player { state: Game, session: ui.Session }
@@ -26,6 +28,21 @@ fn Player.finish_walk(edit self) {
     @session.advance(50ms)
     _ = @press("")
   }
+}
+
+// Types these keys one at a time, and leaves each walk to finish.
+fn Player.play(edit self, keys: Str) -> Text {
+  for key in keys.chars {
+    _ = @press("{key}")
+    @finish_walk()
+  }
+
+  @press("")
+}
+
+// Returns the whole diary, including what has scrolled off the screen.
+fn Player.diary_lines(self) -> List<Text> {
+  diary.entries(@state.today.talk).map(entry => "{clock.format(entry.time)} {entry.text}")
 }
 
 // Follows hunches until the comic knows this many stories.
@@ -154,6 +171,82 @@ test "at seven, the comic is called backstage" {
   player.state.today.wait(595)
   expect player.press("  1j").contains("Seven o'clock")
   expect player.press("\r").contains("Your act")
+}
+
+// Makes the screen so tall that a dialog can't hide anyone on the map, and returns its text.
+fn Player.uncover_map(edit self) -> Text {
+  @session.resize((80, 48))
+  @press("")
+}
+
+fn shows_no_comic(screen: Str) -> Bool { screen.contains("Nobody.") and not screen.contains("@") }
+
+test "a comic who goes backstage from the pub misses what happens there" {
+  var player = Player.new(42)
+  expect player.play("0").contains("9:12am")
+  screen = player.press(go_backstage)
+  expect player.state.stories() == []
+  expect screen.contains("Muttering, 7:00pm") and screen.contains(" 0 stories")
+  lines = player.diary_lines()
+  expect lines.size == 12 and lines.all(line => line.contains("A commotion"))
+  expect lines.has("12:44pm A commotion at the pub. Someone must have seen it.")
+  _ = player.press(escape)
+  expect shows_no_comic(player.uncover_map())
+}
+
+test "backstage is out of sight and earshot of the hall" {
+  var player = Player.new(7)
+  expect player.play("9").contains("9:02am")
+  _ = player.press(go_backstage)
+  expect player.state.stories() == []
+  expect player.diary_lines().has("1:33pm A commotion at the hall. Someone must have seen it.")
+}
+
+// It's 9:37am on day 7, and the comic is on the green, having seen Gus's handcuffs.
+fn after_the_handcuffs() -> Player {
+  var player = Player.new(7)
+  expect player.play("   6    ").contains("9:37am")
+  player
+}
+
+test "the comic has just the story that they took backstage" {
+  var player = after_the_handcuffs()
+  _ = player.press(go_backstage)
+  expect player.state.stories() == [:handcuffs]
+  lines = player.diary_lines()
+  expect lines.size == 12 and lines[0].contains("You were there! Gus")
+  expect lines[1..].all(line => line.contains("A commotion"))
+}
+
+test "the notebook is the same whether the comic left from the hall's doorway or the green" {
+  var from_hall = after_the_handcuffs(), from_green = after_the_handcuffs()
+  expect from_hall.press("jjj").contains("9:40am") and from_green.press("hlh").contains("9:40am")
+  expect from_hall.press(go_backstage) == from_green.press(go_backstage)
+}
+
+test "saying no to going backstage leaves the comic in the village" {
+  var player = after_the_handcuffs()
+  before = player.press("")
+  expect before.contains("Gus constable") and before.contains("Kit paper boy")
+  expect player.press("nsnn") == before
+  expect player.play("1t\r").contains("9:54am You tell Agnes and Bert about Gus's handcuffs.")
+}
+
+test "waiting with Space is waiting in the village" {
+  var player = Player.new(42)
+  _ = player.play("0")
+  while not player.state.today.is_over() { _ = player.press(" ") }
+  expect player.diary_lines().any(line => line.starts_with("12:44pm You were there! Len showed"))
+  screen = player.uncover_map()
+  expect screen.contains(" 3 stories") and screen.contains("@")
+}
+
+test "a comic who is called backstage at seven leaves the village, even in mid-story" {
+  var player = after_the_handcuffs()
+  player.state.today.wait(clock.showtime - 1 - player.state.today.now)
+  expect player.press("t\r").contains("6:59pm You tell")
+  _ = player.press("\r{escape}")
+  expect shows_no_comic(player.uncover_map())
 }
 
 test "another day can follow the review" {
