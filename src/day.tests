@@ -1,4 +1,5 @@
 import ./fixtures
+import ./game { Game }
 
 test "a pace takes a minute, and a wall stops the comic and the clock" {
   var today = Day.new(1)
@@ -89,4 +90,18 @@ test "talk needs a story, company and time" {
   today.wait(600)
   expect today.tell(:swan) fails :too_late
   expect today.ask() fails :too_late
+}
+
+test "the spot that the comic leaves from makes no difference" (
+  seed: u64,
+  time: Minute,
+  place: village.Place,
+) {
+  var here = Game.new(seed)
+  here.today.wait(time - clock.morning)
+  var there = copy here
+  there.today.comic = place.spots()[0]
+  here.wait_for_showtime()
+  there.wait_for_showtime()
+  expect here.today.talk.events == there.today.talk.events and here.today.comic == there.today.comic
 }

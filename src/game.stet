@@ -86,7 +86,15 @@ pub fn Game.leave_notebook(edit self) {
   if @setup.take() is none { @screen = :village }
 }
 
-pub fn Game.wait_for_showtime(edit self) { @today.wait(clock.showtime - @today.now) }
+pub fn Game.wait_for_showtime(edit self) {
+  claim @today.now == clock.showtime
+
+  // The comic has just the stories and the jokes that they went in with.
+  claim every story: Story { @stories().has(story) == (old self).stories().has(story) }
+  claim @routine == old @routine
+
+  @today.wait(clock.showtime - @today.now)
+}
 
 pub fn Game.request_show(edit self) {
   if not @today.is_over() {

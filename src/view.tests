@@ -1,4 +1,5 @@
 import random
+import extra/tui { Color, Frame }
 import ./diary
 import ./patter
 import ./people
@@ -9,6 +10,9 @@ const down = "\x1b[B"
 const escape = "\x1b"
 const go_backstage = "nsy"
 
+// The background of what the comic can see and hear.
+const lit = Color.numbered(58)
+
 // A game on a screen of 80 by 24, with no terminal.
 type Player { state: Game, session: ui.Session }
 
@@ -16,11 +20,14 @@ fn Player.new(number: u64) -> Player {
   Player { state: Game.new(number), session: ui.Session.new((80, 24)) }
 }
 
+fn Player.render(edit self) -> Frame {
+  @session.render((edit provider) => with ui.View = edit provider { draw(edit @state) })
+}
+
 // Types these keys, and returns the text on the screen.
 fn Player.press(edit self, keys: Str) -> Text {
   @session.send_keys(keys)
-  frame = @session.render((edit provider) => with ui.View = edit provider { draw(edit @state) })
-  frame.text()
+  @render().text()
 }
 
 fn Player.finish_walk(edit self) {
@@ -181,6 +188,10 @@ fn Player.uncover_map(edit self) -> Text {
 
 fn shows_no_comic(screen: Str) -> Bool { screen.contains("Nobody.") and not screen.contains("@") }
 
+fn has_lit_area(frame: Frame) -> Bool {
+  frame.runs().any(row => row.any(run => run.style.background == lit))
+}
+
 test "a comic who goes backstage from the pub misses what happens there" {
   var player = Player.new(42)
   expect player.play("0").contains("9:12am")
@@ -238,7 +249,7 @@ test "waiting with Space is waiting in the village" {
   while not player.state.today.is_over() { _ = player.press(" ") }
   expect player.diary_lines().any(line => line.starts_with("12:44pm You were there! Len showed"))
   screen = player.uncover_map()
-  expect screen.contains(" 3 stories") and screen.contains("@")
+  expect screen.contains(" 3 stories") and screen.contains("@") and has_lit_area(player.render())
 }
 
 test "a comic who is called backstage at seven leaves the village, even in mid-story" {
@@ -247,6 +258,52 @@ test "a comic who is called backstage at seven leaves the village, even in mid-s
   expect player.press("t\r").contains("6:59pm You tell")
   _ = player.press("\r{escape}")
   expect shows_no_comic(player.uncover_map())
+}
+
+// The comic walks to a place, and is there or on the way at this time.
+fn visitor(number: u64, place: village.Place, time: clock.Minute) -> Player {
+  var player = Player.new(number)
+  player.state.destination = place
+  while player.state.today.now < time {
+    if player.state.destination is none {
+      player.state.today.wait(1)
+    } else {
+      player.state.travel()
+    }
+  }
+
+  player
+}
+
+test "whenever and wherever the comic leaves, the village carries on without them" (
+  number: u64,
+  place: village.Place,
+  time: clock.Minute,
+) {
+  var player = visitor(number, place, time)
+  known = player.state.stories()
+  before = player.state.today.talk.events.size
+  _ = player.press(if time == clock.showtime { "\r" } else { go_backstage })
+  expect player.state.today.is_over() and player.state.stories() == known
+
+  // Nothing involves the comic, and nobody tells a story to an empty room.
+  events = player.state.today.talk.events
+  for event in events[before..] {
+    expect not event.involves(:comic) and event.audience.size > 0
+  }
+
+  // The routines and mishaps are those of a day when the comic stays, and each mishap is missed.
+  stayed = visitor(number, place, clock.showtime).state.today
+  expect people.Resident.all.all(one => player.state.today.spot_of(one) == stayed.spot_of(one))
+  missed = stayed.talk.events[before..].filter(event => event.source is :sight).map(event => {
+    (event.time, "A commotion {event.spot.whereabouts()}. Someone must have seen it.")
+  })
+
+  entries = diary.entries(player.state.today.talk).filter(entry => entry.time > time)
+  expect entries.map(entry => (entry.time, entry.text)) == missed
+
+  _ = player.press(escape)
+  expect shows_no_comic(player.uncover_map()) and not has_lit_area(player.render())
 }
 
 test "another day can follow the review" {
