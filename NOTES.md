@@ -14,11 +14,15 @@
 5. Anyone who has heard either story too often groans. Everyone else who knows both halves laughs first.
 6. Only those who laughed first whisper, and only to their neighbors.
 7. A mishap is seen, and a story is heard, by whoever is nearby and by nobody else.
+8. The comic has exactly the same stories at seven as when they went backstage, and the same jokes.
+9. Where the comic was standing when they went backstage makes no difference to anything afterward.
 
 ## Other rules
 - The day runs from 9:00am to 7:00pm. An action that's refused takes no time, and one that starts before seven still counts in full.
 - Each of the twelve residents has one mishap a day, out of two. Routines are the same every day.
 - "Nearby" means in the same building, or both outdoors and within about three paces.
+- Backstage is nearby nobody, even those in the hall. Routines, mishaps and gossip carry on, but no story is told for the comic's sake, and the map has no comic and no lit area.
+- The comic goes backstage by agreeing to wait there, or by pressing Enter at seven, and doesn't come back. Waiting with Space is waiting in the village.
 - The comic senses a mishap 30 minutes ahead, and learns where a missed one happened, but not what it was.
 - Residents don't volunteer their own mishaps, or a story that they've already shared with everyone present. If asked, they own up once they have nothing else to tell.
 - Bystanders hear the answer when the comic asks, and it counts as a hearing for them.

@@ -19,9 +19,11 @@ type Style =
 // How many stories a spreader works on.
 const repertoire = 9
 
+fn Day.here(self) -> Spot { @comic else panic("these players never go backstage") }
+
 fn step_toward(edit today: Day, goal: Spot) {
-  next = village.route(today.comic, spot => spot == goal).first() else return today.wait(1)
-  today.walk(Direction.all.first_where(way => today.comic.moved(way) == next) else panic("no way"))
+  next = village.route(today.here(), spot => spot == goal).first() else return today.wait(1)
+  today.walk(Direction.all.first_where(way => today.here().moved(way) == next) else panic("no way"))
 }
 
 // Counts those who'd learn the story, less those who'd only hear it again.
@@ -64,7 +66,7 @@ fn destination(today: Day, style: Style) -> Spot {
         .sum()
     }
 
-    worth * 100 / (10 + (spot.x - today.comic.x).abs() + (spot.y - today.comic.y).abs())
+    worth * 100 / (10 + (spot.x - today.here().x).abs() + (spot.y - today.here().y).abs())
   }) else panic("there are residents")
 }
 

@@ -25,7 +25,8 @@ type Walker { spot: Spot, route: Deque<Spot> }
 
 pub type Day {
   pub readonly now: Minute,
-  pub readonly comic: Spot,
+  // This is none once the comic is backstage, which is nowhere in the village, not even the hall.
+  pub readonly comic: Spot?,
   pub readonly talk: Hearsay,
   walkers: Map<Resident, Walker>,
   planned: List<Mishap>,
@@ -55,17 +56,25 @@ pub fn Day.residents_near(self, spot: Spot) -> List<Resident> {
   Resident.all.filter(resident => village.is_nearby(spot, @spot_of(resident)))
 }
 
-pub fn Day.company(self) -> List<Resident> { @residents_near(@comic) }
+pub fn Day.company(self) -> List<Resident> {
+  if @comic is some(spot) { @residents_near(spot) } else { [] }
+}
 
-pub fn Day.position(self, person: Person) -> Spot {
+pub fn Day.position(self, person: Person) -> Spot? {
   match person {
     :comic => @comic
     :resident(resident) => @spot_of(resident)
   }
 }
 
+pub fn Day.is_near(self, person: Person, spot: Spot) -> Bool {
+  @position(person) is some(theirs) and village.is_nearby(spot, theirs)
+}
+
 fn Day.people_near(self, spot: Spot) -> List<Person> {
-  people.everyone.filter(person => village.is_nearby(spot, @position(person)))
+  claim if @comic is none { not result.has(:comic) }
+
+  people.everyone.filter(person => @is_near(person, spot))
 }
 
 // Returns the mishaps that the comic can feel coming, the soonest first.
@@ -77,7 +86,8 @@ pub fn Day.is_over(self) -> Bool { @now == clock.showtime }
 
 // A pace takes a minute. Bumping into something takes no time.
 pub fn Day.walk(edit self, direction: Direction) {
-  next = @comic.moved(direction)
+  here = @comic else return
+  next = here.moved(direction)
   if @is_over() or not next.terrain().is_walkable { return }
   @comic = next
   @pass_minute()
@@ -110,7 +120,8 @@ pub fn Day.tell(edit self, story: Story) {
 }
 
 fn Day.listeners(self, teller: Person) -> List<Person> {
-  @people_near(@position(teller)).filter(person => person != teller)
+  spot = @position(teller) else return []
+  @people_near(spot).filter(person => person != teller)
 }
 
 // There are no private words in a village: everyone nearby hears.
@@ -118,15 +129,31 @@ fn Day.speak(edit self, teller: Person, story: Story) {
   proved require @talk.knows(teller, story)
 
   audience = @listeners(teller)
-  spot = @position(teller)
+  spot = @position(teller) else panic("nobody tells a story from backstage")
   @talk.record(Event { story, source: :told(teller), audience, time: @now, spot })
 }
 
+spec fn Day.comic_knows_same_as(self, earlier: Day) -> Bool {
+  every story: Story {
+    @talk.knows(:comic, story) == earlier.talk.knows(:comic, story)
+  }
+}
+
 pub fn Day.wait(edit self, minutes: Size) {
+  claim if @comic is none { @comic_knows_same_as(old self) }
+
   for _ in 0..minutes { @pass_minute() }
 }
 
+// The comic leaves the village for good, and it carries on without them until the show.
+pub fn Day.go_backstage(edit self) {
+  @comic = none
+  @wait(clock.showtime - @now)
+}
+
 pub fn Day.pass_minute(edit self) {
+  claim if @comic is none { @comic_knows_same_as(old self) }
+
   if @is_over() { return }
   @now += 1
   @follow_routines()

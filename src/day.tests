@@ -1,5 +1,4 @@
 import ./fixtures
-import ./game { Game }
 
 test "a pace takes a minute, and a wall stops the comic and the clock" {
   var today = Day.new(1)
@@ -32,7 +31,7 @@ test "everyone has one mishap, and mishaps and gossip reach just those who are n
       expect event.spot == today.position(event.teller() else :resident(event.story.victim))
       if event.source is :sight { expect event.story.place.has(event.spot) }
       for person in people.everyone {
-        is_nearby = village.is_nearby(event.spot, today.position(person))
+        is_nearby = village.is_nearby(event.spot, today.position(person) else panic("nobody left"))
         expect event.audience.has(person) == (is_nearby and event.teller() != person)
       }
     }
@@ -97,11 +96,11 @@ test "the spot that the comic leaves from makes no difference" (
   time: Minute,
   place: village.Place,
 ) {
-  var here = Game.new(seed)
-  here.today.wait(time - clock.morning)
+  var here = Day.new(seed)
+  here.wait(time - clock.morning)
   var there = copy here
-  there.today.comic = place.spots()[0]
-  here.wait_for_showtime()
-  there.wait_for_showtime()
-  expect here.today.talk.events == there.today.talk.events and here.today.comic == there.today.comic
+  there.comic = place.spots()[0]
+  here.go_backstage()
+  there.go_backstage()
+  expect here.talk.events == there.talk.events and here.comic == there.comic
 }

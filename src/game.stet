@@ -44,8 +44,12 @@ pub fn Game.selected(self) -> Story? { @stories().get(@cursor) }
 // Takes one pace toward the destination.
 pub fn Game.travel(edit self) {
   place = @destination else return
-  if village.first_step(@today.comic, place) is some(direction) { @today.walk(direction) }
-  if place.has(@today.comic) or @today.is_over() { @destination = none }
+  if @today.comic is some(here) and village.first_step(here, place) is some(direction) {
+    @today.walk(direction)
+  }
+
+  has_arrived = @today.comic is some(here) and place.has(here)
+  if has_arrived or @today.is_over() { @destination = none }
 }
 
 pub fn Game.ask(edit self) {
@@ -86,14 +90,15 @@ pub fn Game.leave_notebook(edit self) {
   if @setup.take() is none { @screen = :village }
 }
 
-pub fn Game.wait_for_showtime(edit self) {
+pub fn Game.go_backstage(edit self) {
   claim @today.now == clock.showtime
 
   // The comic has just the stories and the jokes that they went in with.
   claim every story: Story { @stories().has(story) == (old self).stories().has(story) }
   claim @routine == old @routine
 
-  @today.wait(clock.showtime - @today.now)
+  @today.go_backstage()
+  @screen = :notebook
 }
 
 pub fn Game.request_show(edit self) {

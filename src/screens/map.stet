@@ -40,7 +40,7 @@ pub fn draw(today: Day) {
 
 // Whatever the comic can see and hear is lit.
 fn put(edit frame: Frame, today: Day, spot: Spot, text: Str, style: Style) {
-  background: Color = :numbered(if village.is_nearby(today.comic, spot) { 58 } else { 234 })
+  background: Color = :numbered(if today.is_near(:comic, spot) { 58 } else { 234 })
   frame.put(spot.x * 2, spot.y, text, Style { ..style, background })
 }
 
@@ -66,14 +66,15 @@ fn draw_sign(edit frame: Frame, today: Day, place: Place) {
 // A spot has room for two marks, and the comic's always shows.
 fn draw_people(edit frame: Frame, today: Day) {
   var marks = Map<Spot, Text>()
-  marks[today.comic] = "@"
+  if today.comic is some(spot) { marks[spot] = "@" }
   for resident in Resident.all {
     marks.get_or_insert(today.spot_of(resident), "").add(resident.initial())
   }
 
   for event in today.talk.events {
     if event.teller() is some(teller) and today.now - event.time < chatter_minutes {
-      marks[today.position(teller)].add("\"")
+      spot = today.position(teller) else continue
+      marks[spot].add("\"")
     }
   }
 
@@ -81,5 +82,7 @@ fn draw_people(edit frame: Frame, today: Day) {
     put(edit frame, today, spot, text.first_bytes(2), Style { color: :numbered(231), bold: true })
   }
 
-  put(edit frame, today, today.comic, "@", Style { color: :numbered(226), bold: true })
+  if today.comic is some(spot) {
+    put(edit frame, today, spot, "@", Style { color: :numbered(226), bold: true })
+  }
 }

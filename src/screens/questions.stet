@@ -20,7 +20,7 @@ pub fn ask(edit state: Game, question: Question) {
       state.question = none
       match question {
         :quit => ui.quit()
-        :skip_day => state.wait_for_showtime()
+        :skip_day => state.go_backstage()
         :short_act => state.go_on_stage()
         :new_day => state = Game.new(state.number +% 1)
       }
@@ -32,7 +32,7 @@ pub fn ask(edit state: Game, question: Question) {
 pub fn call_backstage(edit state: Game) {
   ui.dialog("showtime", "Seven o'clock", () => {
     ui.text("Everyone is heading for the hall. Press Enter to go backstage and finish your act.")
-    if ui.is_pressed(:enter) { state.screen = :notebook }
+    if ui.is_pressed(:enter) { state.go_backstage() }
     if ui.is_pressed(:char('q')) { state.question = :quit }
   })
 }
