@@ -151,6 +151,16 @@ pub fn Day.go_backstage(edit self) {
   @wait(clock.showtime - @now)
 }
 
+// The day ends the same way wherever the comic left from. This is here only for its claim.
+pub fn last_spot_is_ignored(take today: Day, elsewhere: Spot) -> ProofOnly<Bool> {
+  claim result
+
+  var moved = Day { ..today, comic: elsewhere }
+  today.go_backstage()
+  moved.go_backstage()
+  proof_only(identical(today, moved))
+}
+
 pub fn Day.pass_minute(edit self) {
   claim if @comic is none { @comic_knows_same_as(old self) }
 

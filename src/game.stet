@@ -91,7 +91,7 @@ pub fn Game.leave_notebook(edit self) {
 }
 
 pub fn Game.go_backstage(edit self) {
-  claim @today.now == clock.showtime
+  claim @today.now == clock.showtime and @today.comic is none
 
   // The comic has just the stories and the jokes that they went in with.
   claim every story: Story { @stories().has(story) == (old self).stories().has(story) }
