@@ -104,3 +104,16 @@ test "the spot that the comic leaves from makes no difference" (
   there.go_backstage()
   expect here.talk.events == there.talk.events and here.comic == there.comic
 }
+
+test "residents gossip as they would if the comic were far off in the woods" (
+  seed: u64,
+  time: Minute,
+) {
+  var backstage = Day.new(seed)
+  backstage.wait(time - clock.morning)
+  var far_off = copy backstage
+  far_off.comic = Spot { x: -100, y: -100 }
+  backstage.go_backstage()
+  while not far_off.is_over() { far_off.pass_minute() }
+  expect backstage.talk.events == far_off.talk.events
+}

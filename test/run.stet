@@ -14,7 +14,10 @@ const playthrough: List<(Text, Text)> = [
   ("1", "Agnes baker"),
   ("t\r", "You tell Agnes and Bert about Gus's handcuffs."),
   ("n", "Tonight's seats"),
-  ("sysy", "The Much Muttering Bugle"),
+  ("sy", "Muttering, 7:00pm"),
+  ("", " 1 story"),
+  ("n", "Nobody."),
+  ("\rsy", "The Much Muttering Bugle"),
 ]
 
 // Plays the program's output on `screen`, which is a terminal emulator, until that shows `text`.
