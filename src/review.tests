@@ -30,3 +30,14 @@ test "the review traces both halves for each laugher, and counts a groaner's hea
 }
 
 expect [-120, 0, 1, 180].map(points => stars(points)) == [0, 0, 1, 5]
+
+test stars {
+  39  => 1
+  40  => 2
+  74  => 2
+  75  => 3
+  104 => 3
+  105 => 4
+  129 => 4
+  130 => 5
+}

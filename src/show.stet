@@ -33,6 +33,13 @@ table points_for(reaction: Reaction, is_neat: Bool) -> Int {
 }
 
 pub fn Reception.points(self) -> Int {
+  // This is the scoring that the help page promises.
+  claim result
+    == @reactions.count(reaction => reaction is :laughs_first)
+        * (if @joke.setup.theme == @joke.punchline.theme { 3 } else { 2 })
+      + @reactions.count(reaction => reaction is :laughs_late)
+      - @reactions.count(reaction => reaction is :groans(_, _)) * 2
+
   @reactions.sum(reaction => points_for(reaction, @joke.is_neat()))
 }
 
