@@ -65,63 +65,109 @@ pub fn Show.points(self) -> Int { @receptions.sum(reception => reception.points(
 pub fn Show.perform(edit self, joke: Joke) {
   require joke.setup != joke.punchline
 
+  claim @receptions.size == old @receptions.size + 1 and (old @receptions).is_prefix_of(@receptions)
+  claim @latest().joke == joke and @seating == old @seating
+  claim @latest().has_right_reactions(old @talk, @talk)
+  claim @latest().has_right_whisperers(@seating)
+  claim @latest().teaches_only_by_whispers(old @talk, @talk)
+  claim @latest().is_one_hearing(old @talk, @talk)
+
   reception = deliver(edit @talk, @seating, joke)
   @receptions.push(reception)
+}
+
+spec fn Show.latest(self) -> Reception {
+  require @receptions.size > 0
+
+  @receptions[@receptions.size - 1]
+}
+
+// In these rules, `before` and `after` are the record as this one joke begins and ends.
+spec fn Reception.has_right_reactions(self, before: Hearsay, after: Hearsay) -> Bool {
+  every resident: Resident {
+    person = Person.resident(resident)
+    is_sick =
+      before.hearings(person, @joke.setup) >= 3 or before.hearings(person, @joke.punchline) >= 3
+    knew_both = before.knows(person, @joke.setup) and before.knows(person, @joke.punchline)
+    knows_both = after.knows(person, @joke.setup) and after.knows(person, @joke.punchline)
+    match @of(resident) {
+      :groans(story, hearings) =>
+        @joke.has(story) and hearings == before.hearings(person, story) and hearings >= 3
+      :laughs_first => not is_sick and knew_both
+      :laughs_late => not is_sick and not knew_both and knows_both
+      :puzzled => not is_sick and not knows_both
+    }
+  }
+}
+
+spec fn Reception.has_right_whisperers(self, seating: Seating) -> Bool {
+  are_from_laughing_neighbors = every whisper in @whispers {
+    @of(whisper.teller) is :laughs_first and seating.are_neighbors(whisper.teller, whisper.listener)
+  }
+
+  // Anyone who is still puzzled has had a whisper from each neighbor who laughed first.
+  are_from_laughing_neighbors and every teller: Resident, listener: Resident {
+    if @of(teller) is :laughs_first
+        and @of(listener) is :puzzled
+        and seating.are_neighbors(teller, listener) {
+      @whispers.any(whisper => whisper.teller == teller and whisper.listener == listener)
+    }
+  }
+}
+
+// Nothing is forgotten, and nothing is learned but from a whisper.
+spec fn Reception.teaches_only_by_whispers(self, before: Hearsay, after: Hearsay) -> Bool {
+  every resident: Resident, story: Story {
+    after.knows(:resident(resident), story)
+      == (before.knows(:resident(resident), story) or is_whispered(@whispers, resident, story))
+  }
+}
+
+// Whoever ends up knowing a half has heard it exactly once more, from the stage or in a whisper.
+spec fn Reception.is_one_hearing(self, before: Hearsay, after: Hearsay) -> Bool {
+  every resident: Resident, story: Story {
+    person = Person.resident(resident)
+    is_heard = @joke.has(story) and after.knows(person, story)
+    after.hearings(person, story) == before.hearings(person, story) + if is_heard { 1 } else { 0 }
+  }
 }
 
 fn deliver(edit talk: Hearsay, seating: Seating, joke: Joke) -> Reception {
   require joke.setup != joke.punchline
 
   claim result.joke == joke
-  claim every resident: Resident {
-    person = Person.resident(resident)
-    is_sick = (old talk).hearings(person, joke.setup) >= 3
-      or (old talk).hearings(person, joke.punchline) >= 3
-    knew_both = (old talk).knows(person, joke.setup) and (old talk).knows(person, joke.punchline)
-    knows_both = talk.knows(person, joke.setup) and talk.knows(person, joke.punchline)
-    match result.of(resident) {
-      :groans(story, hearings) =>
-        joke.has(story) and hearings == (old talk).hearings(person, story) and hearings >= 3
-      :laughs_first => not is_sick and knew_both
-      :laughs_late => not is_sick and not knew_both and knows_both
-      :puzzled => not is_sick and not knows_both
-    }
-  }
+  claim result.has_right_reactions(old talk, talk)
+  claim result.has_right_whisperers(seating)
+  claim result.teaches_only_by_whispers(old talk, talk)
+  claim result.is_one_hearing(old talk, talk)
 
-  claim every whisper in result.whispers {
-    result.of(whisper.teller) is :laughs_first
-      and seating.are_neighbors(whisper.teller, whisper.listener)
-  }
-
-  // Anyone who is still puzzled has had a whisper from each neighbor who laughed first.
-  claim every teller: Resident, listener: Resident {
-    if result.of(teller) is :laughs_first
-        and result.of(listener) is :puzzled
-        and seating.are_neighbors(teller, listener) {
-      result.whispers.any(whisper => whisper.teller == teller and whisper.listener == listener)
-    }
-  }
-
-  // Nothing is forgotten, and nothing is learned but from a whisper.
-  claim every resident: Resident, story: Story {
-    talk.knows(:resident(resident), story)
-      == ((old talk).knows(:resident(resident), story)
-        or is_whispered(result.whispers, resident, story))
-  }
-
-  // Whoever ends up knowing a half has heard it exactly once more, from the stage or in a whisper.
-  claim every resident: Resident, story: Story {
-    person = Person.resident(resident)
-    is_heard = joke.has(story) and talk.knows(person, story)
-    talk.hearings(person, story)
-      == (old talk).hearings(person, story) + if is_heard { 1 } else { 0 }
-  }
-
-  at_first = Resident.all.map(resident => first_reaction(talk, joke, resident))
+  at_first = first_reactions(talk, joke)
   allude_to(edit talk, joke.setup)
   allude_to(edit talk, joke.punchline)
   whispers = whisper_around(edit talk, joke, whispering_pairs(seating, at_first))
-  reactions = Resident.all.map(resident => {
+  Reception { joke, reactions: final_reactions(talk, joke, at_first), whispers }
+}
+
+fn first_reactions(talk: Hearsay, joke: Joke) -> List<Reaction> {
+  claim result.size == Resident.all.size
+  claim every resident: Resident {
+    result[Int(resident)] == first_reaction(talk, joke, resident)
+  }
+
+  Resident.all.map(resident => first_reaction(talk, joke, resident))
+}
+
+fn final_reactions(talk: Hearsay, joke: Joke, at_first: [Reaction]) -> List<Reaction> {
+  require at_first.size == Resident.all.size
+
+  claim result.size == Resident.all.size
+  claim every resident: Resident {
+    reaction = at_first[Int(resident)]
+    is_late = reaction is :puzzled and joke.is_clear_to(talk, :resident(resident))
+    result[Int(resident)] == if is_late { :laughs_late } else { reaction }
+  }
+
+  Resident.all.map(resident => {
     reaction = at_first[Int(resident)]
     if reaction is :puzzled and joke.is_clear_to(talk, :resident(resident)) {
       :laughs_late
@@ -129,8 +175,6 @@ fn deliver(edit talk: Hearsay, seating: Seating, joke: Joke) -> Reception {
       reaction
     }
   })
-
-  Reception { joke, reactions, whispers }
 }
 
 spec fn is_whispered(whispers: [Whisper], listener: Resident, story: Story) -> Bool {
