@@ -36,6 +36,9 @@ pub type Hearsay { pub readonly events: List<Event> = [] }
   // Nobody passes on a story that they don't know, and nobody learns one from a joke.
   claim every at in 0..@events.size { can_follow(@events, at, @events[at]) }
 
+  // Nothing is ever struck from the record.
+  claim every method { (old @events).is_prefix_of(@events) }
+
 spec fn knew(events: [Event], before: Int, person: Person, story: Story) -> Bool {
   any at in 0..before { events[at].reaches(person, story) }
 }
@@ -50,10 +53,22 @@ pub spec fn can_follow(events: [Event], count: Int, event: Event) -> Bool {
   }
 }
 
-pub fn Hearsay.new() -> Hearsay { Hearsay {} }
+pub fn Hearsay.new() -> Hearsay {
+  // With the claims on `record`, this settles what everyone knows, and every count.
+  claim every person: Person, story: Story {
+    not result.knows(person, story) and result.hearings(person, story) == 0
+  }
+
+  Hearsay {}
+}
 
 pub fn Hearsay.knows(self, person: Person, story: Story) -> Bool {
   @events.any(event => event.reaches(person, story))
+}
+
+// Says whether this person knew the story when the record had only `count` events.
+pub spec fn Hearsay.knew_by(self, count: Int, person: Person, story: Story) -> Bool {
+  count <= @events.size and knew(@events, count, person, story)
 }
 
 // Returns what this person knows, in the order that they learned it.

@@ -47,6 +47,8 @@ pub type Show {
   pub readonly talk: Hearsay,
   pub readonly seating: Seating,
   pub readonly receptions: List<Reception> = [],
+  // How many events the record had at the end of each joke.
+  pub readonly endings: ProofOnly<List<Size>> = proof_only([]),
 }
   // Nobody has laughed at a joke without having seen or been told both of its incidents.
   claim every reception in @receptions {
@@ -58,6 +60,19 @@ pub type Show {
     }
   }
 
+  // They knew by the end of that joke, and not just from a whisper during a later one.
+  claim @endings.size == @receptions.size
+  claim every at in 0..@receptions.size { @receptions[at].laughers_knew_by(@talk, @endings[at]) }
+
+pub spec fn Reception.laughers_knew_by(self, talk: Hearsay, count: Int) -> Bool {
+  every resident: Resident {
+    if @of(resident).is_laugh() {
+      talk.knew_by(count, :resident(resident), @joke.setup)
+        and talk.knew_by(count, :resident(resident), @joke.punchline)
+    }
+  }
+}
+
 pub fn Show.new(take talk: Hearsay, take seating: Seating) -> Show { Show { talk, seating } }
 
 pub fn Show.points(self) -> Int { @receptions.sum(reception => reception.points()) }
@@ -67,6 +82,8 @@ pub fn Show.perform(edit self, joke: Joke) {
 
   claim @receptions.size == old @receptions.size + 1 and (old @receptions).is_prefix_of(@receptions)
   claim @latest().joke == joke and @seating == old @seating
+  claim (old @talk).events.is_prefix_of(@talk.events)
+  claim @endings == old @endings + [@talk.events.size]
   claim @latest().has_right_reactions(old @talk, @talk)
   claim @latest().has_right_whisperers(@seating)
   claim @latest().teaches_only_by_whispers(old @talk, @talk)
@@ -74,6 +91,7 @@ pub fn Show.perform(edit self, joke: Joke) {
 
   reception = deliver(edit @talk, @seating, joke)
   @receptions.push(reception)
+  @endings = proof_only(@endings + [@talk.events.size])
 }
 
 spec fn Show.latest(self) -> Reception {
@@ -136,6 +154,7 @@ fn deliver(edit talk: Hearsay, seating: Seating, joke: Joke) -> Reception {
   require joke.setup != joke.punchline
 
   claim result.joke == joke
+  claim (old talk).events.is_prefix_of(talk.events)
   claim result.has_right_reactions(old talk, talk)
   claim result.has_right_whisperers(seating)
   claim result.teaches_only_by_whispers(old talk, talk)
@@ -197,6 +216,7 @@ fn in_the_hall(story: Story, source: Source, take audience: List<Person>) -> Eve
 
 // An allusion is lost on those who don't know the story.
 fn allude_to(edit talk: Hearsay, story: Story) {
+  claim (old talk).events.is_prefix_of(talk.events)
   claim every person: Person, other: Story {
     talk.knows(person, other) == (old talk).knows(person, other)
   }
@@ -251,6 +271,7 @@ fn whisper_around(edit talk: Hearsay, joke: Joke, pairs: [(Resident, Resident)])
 
   claim every pair in pairs { is_served(talk, joke, result, pair) }
   claim only_adds(old talk, talk, result)
+  claim (old talk).events.is_prefix_of(talk.events)
 
   var whispers = List<Whisper>()
   for (teller, listener) in pairs {

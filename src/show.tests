@@ -80,3 +80,13 @@ test "a shared theme earns a point more from each first laugh" {
   evening.perform(Joke { setup: :swan, punchline: :pig })
   expect evening.points() == 3 + 1
 }
+
+test "a whisper during a later joke doesn't rescue an earlier one" {
+  var talk = seen_by([:agnes, :bert], [:bert])
+  talk.record(event(:pig, :sight, persons([:agnes])))
+  var evening = Show.new(talk, Seating.new())
+  evening.perform(Joke { setup: :wig, punchline: :pig })
+  evening.perform(swan_and_wig)
+  expect evening.receptions[0].joke.is_clear_to(evening.talk, :resident(:agnes))
+  expect evening.receptions.map(reception => reception.of(:agnes)) == [:puzzled, :laughs_late]
+}
