@@ -86,6 +86,8 @@ pub fn Show.perform(edit self, joke: Joke) {
   claim @endings == old @endings + [@talk.events.size]
   claim @latest().has_right_reactions(old @talk, @talk)
   claim @latest().has_right_whisperers(@seating)
+  claim @latest().has_needed_whispers(old @talk)
+  claim records_only(@latest().whispers, old @talk, @talk)
   claim @latest().teaches_only_by_whispers(old @talk, @talk)
   claim @latest().is_one_hearing(old @talk, @talk)
 
@@ -133,6 +135,31 @@ spec fn Reception.has_right_whisperers(self, seating: Seating) -> Bool {
   }
 }
 
+// A whisper gives a half of this joke to someone who lacked it, and never goes to a groaner.
+spec fn Reception.has_needed_whispers(self, before: Hearsay) -> Bool {
+  every whisper in @whispers {
+    @joke.has(whisper.story)
+      and not before.knows(:resident(whisper.listener), whisper.story)
+      and @of(whisper.listener) is :puzzled | :laughs_late
+  }
+}
+
+// Apart from allusions, the record gains only these whispers, so the review credits the right
+// teller.
+spec fn records_only(whispers: [Whisper], before: Hearsay, after: Hearsay) -> Bool {
+  every at in before.events.size..after.events.size {
+    event = after.events[at]
+    event.source is :joke or any whisper in whispers { whisper.is_recorded_as(event) }
+  }
+}
+
+spec fn Whisper.is_recorded_as(self, event: Event) -> Bool {
+  event.source == :whispered(:resident(@teller))
+    and event.story == @story
+    and event.audience.size == 1
+    and event.audience[0] == :resident(@listener)
+}
+
 // Nothing is forgotten, and nothing is learned but from a whisper.
 spec fn Reception.teaches_only_by_whispers(self, before: Hearsay, after: Hearsay) -> Bool {
   every resident: Resident, story: Story {
@@ -157,6 +184,8 @@ fn deliver(edit talk: Hearsay, seating: Seating, joke: Joke) -> Reception {
   claim (old talk).events.is_prefix_of(talk.events)
   claim result.has_right_reactions(old talk, talk)
   claim result.has_right_whisperers(seating)
+  claim result.has_needed_whispers(old talk)
+  claim records_only(result.whispers, old talk, talk)
   claim result.teaches_only_by_whispers(old talk, talk)
   claim result.is_one_hearing(old talk, talk)
 
@@ -217,6 +246,7 @@ fn in_the_hall(story: Story, source: Source, take audience: List<Person>) -> Eve
 // An allusion is lost on those who don't know the story.
 fn allude_to(edit talk: Hearsay, story: Story) {
   claim (old talk).events.is_prefix_of(talk.events)
+  claim every at in (old talk).events.size..talk.events.size { talk.events[at].source is :joke }
   claim every person: Person, other: Story {
     talk.knows(person, other) == (old talk).knows(person, other)
   }
@@ -271,11 +301,15 @@ fn whisper_around(edit talk: Hearsay, joke: Joke, pairs: [(Resident, Resident)])
 
   claim every pair in pairs { is_served(talk, joke, result, pair) }
   claim only_adds(old talk, talk, result)
+  claim records_only(result, old talk, talk)
   claim (old talk).events.is_prefix_of(talk.events)
 
   var whispers = List<Whisper>()
   for (teller, listener) in pairs {
     invariant only_adds(old talk, talk, whispers)
+    invariant records_only(whispers, old talk, talk)
+    invariant (old talk).events.is_prefix_of(talk.events)
+    invariant every pair in pairs { joke.is_clear_to(talk, :resident(pair.0)) }
 
     story = missing_half(talk, joke, listener) else continue
     talk.record(in_the_hall(story, :whispered(:resident(teller)), [:resident(listener)]))
