@@ -73,6 +73,7 @@ pub fn Day.is_near(self, person: Person, spot: Spot) -> Bool {
 
 fn Day.people_near(self, spot: Spot) -> List<Person> {
   claim if @comic is none { not result.has(:comic) }
+  claim every person: Person { result.has(person) == @is_near(person, spot) }
 
   people.everyone.filter(person => @is_near(person, spot))
 }
@@ -128,9 +129,44 @@ fn Day.listeners(self, teller: Person) -> List<Person> {
 fn Day.speak(edit self, teller: Person, story: Story) {
   proved require @talk.knows(teller, story)
 
+  claim @is_one_event_after(old self)
+  claim @next_event(old self) is some(event) and event.story == story and @is_telling(event, teller)
+
   audience = @listeners(teller)
   spot = @position(teller) else panic("nobody tells a story from backstage")
   @talk.record(Event { story, source: :told(teller), audience, time: @now, spot })
+}
+
+// Says that the record has one more event, and that nobody has moved and no time has passed.
+spec fn Day.is_one_event_after(self, earlier: Day) -> Bool {
+  earlier.talk.events.is_prefix_of(@talk.events)
+    and @talk.events.size == earlier.talk.events.size + 1
+    and @is_same_scene(earlier)
+}
+
+spec fn Day.is_same_scene(self, earlier: Day) -> Bool {
+  @now == earlier.now and @comic == earlier.comic and identical(@walkers, earlier.walkers)
+}
+
+// Returns the first event that has been recorded since then.
+spec fn Day.next_event(self, earlier: Day) -> Event? { @talk.events.get(earlier.talk.events.size) }
+
+// Says that the teller told it now, where they stand, to everyone else nearby and to nobody more.
+spec fn Day.is_telling(self, event: Event, teller: Person) -> Bool {
+  event.source == :told(teller)
+    and event.time == @now
+    and event.spot == @position(teller)
+    and every person: Person {
+      event.audience.has(person) == (person != teller and @is_near(person, event.spot))
+    }
+}
+
+// Says that it befell its victim now, where they stand, in front of just those who are nearby.
+spec fn Day.is_sighting(self, event: Event) -> Bool {
+  event.source is :sight
+    and event.time == @now
+    and event.spot == @spot_of(event.story.victim)
+    and every person: Person { event.audience.has(person) == @is_near(person, event.spot) }
 }
 
 spec fn Day.comic_knows_same_as(self, earlier: Day) -> Bool {
@@ -174,11 +210,20 @@ pub fn Day.pass_minute(edit self) {
 }
 
 fn Day.chat(edit self, resident: Resident) {
+  claim if @next_event(old self) is some(event) {
+    @is_one_event_after(old self) and @is_telling(event, :resident(resident))
+  } else {
+    @talk == old @talk and @is_same_scene(old self)
+  }
+
   topics = gossip.topics(@talk, resident, @listeners(:resident(resident)))
   if @rng.choice(topics) is some(story) { @speak(:resident(resident), story) }
 }
 
 fn Day.befall(edit self, mishap: Mishap) {
+  claim @is_one_event_after(old self)
+  claim @next_event(old self) is some(event) and event.story == mishap.story and @is_sighting(event)
+
   spot = @spot_of(mishap.story.victim)
   audience = @people_near(spot)
   @talk.record(Event { story: mishap.story, source: :sight, audience, time: @now, spot })
