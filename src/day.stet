@@ -57,6 +57,8 @@ pub fn Day.residents_near(self, spot: Spot) -> List<Resident> {
 }
 
 pub fn Day.company(self) -> List<Resident> {
+  claim every resident: Resident { result.has(resident) == @is_with_comic(resident) }
+
   if @comic is some(spot) { @residents_near(spot) } else { [] }
 }
 
@@ -97,6 +99,20 @@ pub fn Day.walk(edit self, direction: Direction) {
 // Asks around for a story that's new to the comic.
 pub fn Day.ask(edit self) {
   claim if fails { identical(self, old self) }
+  claim succeeds
+    == (old @now < clock.showtime and any resident: Resident, story: Story {
+      (old self).is_with_comic(resident) and (old self).is_news(resident, story)
+    })
+
+  // One resident answers, once. Whatever else is recorded happens in the minutes that follow.
+  claim if succeeds {
+    @next_event(old self) is some(event)
+      and event.source is :told(:resident(resident))
+      and (old self).is_with_comic(resident)
+      and (old self).is_news(resident, event.story)
+      and (old self).is_telling(event, :resident(resident))
+      and @carries_on_from(old self, skipped: 1)
+  }
 
   if @is_over() { fail Refusal.too_late }
   company = @company()
@@ -112,6 +128,18 @@ pub fn Day.ask(edit self) {
 
 pub fn Day.tell(edit self, story: Story) {
   claim if fails { identical(self, old self) }
+  claim succeeds
+    == (old @now < clock.showtime
+      and (old @talk).knows(:comic, story)
+      and any resident: Resident { (old self).is_with_comic(resident) })
+
+  // The story is told once. Whatever else is recorded happens in the minutes that follow.
+  claim if succeeds {
+    @next_event(old self) is some(event)
+      and event.story == story
+      and (old self).is_telling(event, :comic)
+      and @carries_on_from(old self, skipped: 1)
+  }
 
   if @is_over() { fail Refusal.too_late }
   if not @talk.knows(:comic, story) { fail Refusal.unknown_story }
@@ -169,6 +197,36 @@ spec fn Day.is_sighting(self, event: Event) -> Bool {
     and every person: Person { event.audience.has(person) == @is_near(person, event.spot) }
 }
 
+// Says that the record has only grown. After the first `skipped` of the new events, each is from a
+// later minute, and isn't the comic's doing.
+spec fn Day.carries_on_from(self, earlier: Day, skipped: Size) -> Bool {
+  earlier.now <= @now
+    and earlier.talk.events.is_prefix_of(@talk.events)
+    and every at in earlier.talk.events.size + skipped..@talk.events.size {
+      earlier.now < @talk.events[at].time <= @now and @talk.events[at].teller() != :comic
+    }
+}
+
+// Says that each event from this position on is a mishap or a resident's gossip, here and now.
+spec fn Day.has_right_audiences(self, from: Size) -> Bool {
+  every at in from..@talk.events.size {
+    event = @talk.events[at]
+    if event.source is :told(teller) {
+      teller != :comic and @is_telling(event, teller)
+    } else {
+      @is_sighting(event)
+    }
+  }
+}
+
+spec fn Day.is_with_comic(self, resident: Resident) -> Bool {
+  @comic is some(spot) and village.is_nearby(spot, @spot_of(resident))
+}
+
+spec fn Day.is_news(self, resident: Resident, story: Story) -> Bool {
+  @talk.knows(:resident(resident), story) and not @talk.knows(:comic, story)
+}
+
 spec fn Day.comic_knows_same_as(self, earlier: Day) -> Bool {
   every story: Story {
     @talk.knows(:comic, story) == earlier.talk.knows(:comic, story)
@@ -176,6 +234,7 @@ spec fn Day.comic_knows_same_as(self, earlier: Day) -> Bool {
 }
 
 pub fn Day.wait(edit self, minutes: Size) {
+  claim @carries_on_from(old self, skipped: 0) and @now == min(old @now + minutes, clock.showtime)
   claim if @comic is none { @comic_knows_same_as(old self) }
 
   for _ in 0..minutes { @pass_minute() }
@@ -198,6 +257,8 @@ pub fn last_spot_is_ignored(take today: Day, elsewhere: Spot) -> ProofOnly<Bool>
 }
 
 pub fn Day.pass_minute(edit self) {
+  claim @carries_on_from(old self, skipped: 0) and @now == min(old @now + 1, clock.showtime)
+  claim @has_right_audiences(old @talk.events.size)
   claim if @comic is none { @comic_knows_same_as(old self) }
 
   if @is_over() { return }

@@ -21,7 +21,13 @@ fn have_shared(talk: Hearsay, a: Person, b: Person, story: Story) -> Bool {
 // Returns the story that this resident gives the comic when asked: the latest that's new to the
 // comic. They own up to their own mishap only if they have nothing else.
 pub fn answer(talk: Hearsay, teller: Resident) -> Story? {
-  claim if result is some(story) { talk.knows(:resident(teller), story) }
+  claim if result is some(story) {
+    talk.knows(:resident(teller), story) and not talk.knows(:comic, story)
+  } else {
+    every story: Story {
+      if talk.knows(:resident(teller), story) { talk.knows(:comic, story) }
+    }
+  }
 
   fresh = talk.stories_of(:resident(teller)).filter(story => not talk.knows(:comic, story))
   fresh.last_where(story => story.victim != teller) else fresh.last()
