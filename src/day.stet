@@ -32,8 +32,12 @@ pub type Day {
   planned: List<Mishap>,
   rng: Rng,
 }
+  // Whatever the comic does, each planned mishap is recorded once, when its time comes.
+  claim every pub method { @keeps_to_plan(old self) }
 
 pub fn Day.new(seed: u64) -> Day {
+  claim result.talk.events.is_empty()
+
   var rng = random.new(seed)
   planned = mishaps.plan(edit rng)
   walkers = Map.of(Resident.all, resident => {
@@ -89,6 +93,8 @@ pub fn Day.is_over(self) -> Bool { @now == clock.showtime }
 
 // A pace takes a minute. Bumping into something takes no time.
 pub fn Day.walk(edit self, direction: Direction) {
+  claim @carries_on_from(old self, skipped: 0) and @has_right_audiences(old @talk.events.size)
+
   here = @comic else return
   next = here.moved(direction)
   if @is_over() or not next.terrain().is_walkable { return }
@@ -165,15 +171,16 @@ fn Day.speak(edit self, teller: Person, story: Story) {
   @talk.record(Event { story, source: :told(teller), audience, time: @now, spot })
 }
 
-// Says that the record has one more event, and that nobody has moved and no time has passed.
-spec fn Day.is_one_event_after(self, earlier: Day) -> Bool {
+// Says that nobody has moved and no time has passed, though the record may have grown.
+spec fn Day.stands_still_since(self, earlier: Day) -> Bool {
   earlier.talk.events.is_prefix_of(@talk.events)
-    and @talk.events.size == earlier.talk.events.size + 1
-    and @is_same_scene(earlier)
+    and @now == earlier.now
+    and @comic == earlier.comic
+    and identical(@walkers, earlier.walkers)
 }
 
-spec fn Day.is_same_scene(self, earlier: Day) -> Bool {
-  @now == earlier.now and @comic == earlier.comic and identical(@walkers, earlier.walkers)
+spec fn Day.is_one_event_after(self, earlier: Day) -> Bool {
+  @stands_still_since(earlier) and @talk.events.size == earlier.talk.events.size + 1
 }
 
 // Returns the first event that has been recorded since then.
@@ -219,6 +226,24 @@ spec fn Day.has_right_audiences(self, from: Size) -> Bool {
   }
 }
 
+spec fn Day.keeps_to_plan(self, earlier: Day) -> Bool {
+  @planned == earlier.planned and every story: Story {
+    @sightings(story) - earlier.sightings(story) == @times_due(story) - earlier.times_due(story)
+  }
+}
+
+spec fn Day.sightings(self, story: Story) -> Int {
+  @talk.events.count(event => event.source is :sight and event.story == story)
+}
+
+spec fn Day.times_due(self, story: Story) -> Int {
+  @planned.count(mishap => mishap.story == story and mishap.time <= @now)
+}
+
+spec fn Day.tellings_by(self, teller: Person) -> Int {
+  @talk.events.count(event => event.source == :told(teller))
+}
+
 spec fn Day.is_with_comic(self, resident: Resident) -> Bool {
   @comic is some(spot) and village.is_nearby(spot, @spot_of(resident))
 }
@@ -259,13 +284,59 @@ pub fn last_spot_is_ignored(take today: Day, elsewhere: Spot) -> ProofOnly<Bool>
 pub fn Day.pass_minute(edit self) {
   claim @carries_on_from(old self, skipped: 0) and @now == min(old @now + 1, clock.showtime)
   claim @has_right_audiences(old @talk.events.size)
+  claim every teller: Person { @tellings_by(teller) <= (old self).tellings_by(teller) + 1 }
   claim if @comic is none { @comic_knows_same_as(old self) }
 
   if @is_over() { return }
   @now += 1
   @follow_routines()
-  for mishap in @planned.filter(each => each.time == @now) { @befall(mishap) }
-  for resident in Resident.all {
+  due = @planned.filter(mishap => mishap.time == @now)
+  prove every story: Story {
+    @times_due(story) == (old self).times_due(story) + due.count(mishap => mishap.story == story)
+  } by {
+    falls_due_once(@planned, @now, story)
+  }
+
+  @befall_all(due)
+  @chat_around()
+}
+
+proof fn falls_due_once(planned: [Mishap], now: Int, story: Story) {
+  claim planned.count(mishap => mishap.story == story and mishap.time <= now)
+    == planned.count(mishap => mishap.story == story and mishap.time <= now - 1)
+      + planned.filter(mishap => mishap.time == now).count(mishap => mishap.story == story)
+
+  if planned.size > 0 { falls_due_once(planned[..planned.size - 1], now, story) }
+}
+
+fn Day.befall_all(edit self, due: [Mishap]) {
+  claim @stands_still_since(old self) and @has_right_audiences(old @talk.events.size)
+  claim every teller: Person { @tellings_by(teller) == (old self).tellings_by(teller) }
+  claim every story: Story {
+    @sightings(story) == (old self).sightings(story) + due.count(mishap => mishap.story == story)
+  }
+
+  for at, mishap in due {
+    invariant every story: Story {
+      @sightings(story)
+        == (old self).sightings(story) + due[..at].count(each => each.story == story)
+    }
+
+    @befall(mishap)
+  }
+}
+
+fn Day.chat_around(edit self) {
+  claim @stands_still_since(old self) and @has_right_audiences(old @talk.events.size)
+  claim every teller: Person { @tellings_by(teller) <= (old self).tellings_by(teller) + 1 }
+  claim every story: Story { @sightings(story) == (old self).sightings(story) }
+
+  for at, resident in Resident.all {
+    invariant every teller: Person {
+      has_had_turn = teller is :resident(other) and Int(other) < at
+      @tellings_by(teller) <= (old self).tellings_by(teller) + if has_had_turn { 1 } else { 0 }
+    }
+
     if @rng.below(resident.gossip_minutes) == 0 { @chat(resident) }
   }
 }
@@ -274,7 +345,7 @@ fn Day.chat(edit self, resident: Resident) {
   claim if @next_event(old self) is some(event) {
     @is_one_event_after(old self) and @is_telling(event, :resident(resident))
   } else {
-    @talk == old @talk and @is_same_scene(old self)
+    @stands_still_since(old self)
   }
 
   topics = gossip.topics(@talk, resident, @listeners(:resident(resident)))

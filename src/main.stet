@@ -6,8 +6,14 @@ import io
 import screen_io { ScreenIo }
 import terminal
 import extra/term_ui as ui
+import ./day
 import ./game { Game }
+import ./hearsay
+import ./show
 import ./view
+
+// Nothing writes to the record but a telling, a mishap and a joke, which each have their claims.
+claim never uses hearsay.Hearsay.record except [day.Day.speak, day.Day.befall, show.Show.perform]
 
 // Wander a village collecting incidents for tonight's comedy act.
 data Options {
