@@ -102,6 +102,12 @@ pub fn Game.go_backstage(edit self) {
 }
 
 pub fn Game.request_show(edit self) {
+  claim if (old @today).now == clock.showtime and old @routine.jokes.size == 5 {
+    @opens_show_from(old self)
+  } else {
+    identical(self, Game { ..old self, question: @question })
+  }
+
   if not @today.is_over() {
     @question = :skip_day
   } else if @routine.jokes.size < act.max_jokes {
@@ -112,6 +118,8 @@ pub fn Game.request_show(edit self) {
 }
 
 pub fn Game.go_on_stage(edit self) {
+  claim @opens_show_from(old self)
+
   evening = Show.new(@today.talk, @seating)
   @screen = if performance.start(evening, @routine.jokes) is some(live) {
     :stage(live)
@@ -120,6 +128,28 @@ pub fn Game.go_on_stage(edit self) {
   }
 }
 
+// Says that the show is about to start, from the record, the seats and the jokes in that notebook.
+spec fn Game.opens_show_from(self, earlier: Game) -> Bool {
+  match @screen {
+    :stage(live) => earlier.sets_stage_for(live.evening) and live.jokes == earlier.routine.jokes
+    :review(evening) => earlier.sets_stage_for(evening) and earlier.routine.jokes.is_empty()
+    :village | :telling | :notebook => false
+  }
+}
+
+spec fn Game.sets_stage_for(self, evening: Show) -> Bool {
+  evening.talk == @today.talk and evening.seating == @seating and evening.receptions.is_empty()
+}
+
 pub fn Game.continue_show(edit self) {
+  // The review is of the show that was on stage, and comes only after its last joke.
+  claim if old @screen is :stage(earlier) {
+    match @screen {
+      :stage(live) => live.is_one_beat_after(earlier)
+      :review(evening) => identical(evening, earlier.evening) and earlier.is_complete()
+      :village | :telling | :notebook => false
+    }
+  }
+
   if edit @screen is :stage(live) and not live.advance() { @screen = :review(live.evening) }
 }

@@ -15,6 +15,10 @@ import ./view
 // Nothing writes to the record but a telling, a mishap and a joke, which each have their claims.
 claim never uses hearsay.Hearsay.record except [day.Day.speak, day.Day.befall, show.Show.perform]
 
+// There's one way onto the stage, and one way to perform a joke.
+claim never uses show.Show.new except [game.Game.go_on_stage]
+claim never uses show.Show.perform except [game.Game.continue_show]
+
 // Wander a village collecting incidents for tonight's comedy act.
 data Options {
   day: u64?,  // the number of a day to replay, as shown above its review

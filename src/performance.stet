@@ -11,9 +11,20 @@ pub type Performance {
   pub readonly at: Size = 0,
   pub readonly beat: Beat = :setup,
 } where at < jokes.size
+  // Each joke so far has been performed once, in the order that they were written.
+  claim @evening.receptions.size == @at + if @beat is :setup { 0 } else { 1 }
+  claim every at, reception in @evening.receptions { reception.joke == @jokes[at] }
 
 // Returns none if there's nothing to perform.
 pub fn start(take evening: Show, take jokes: List<Joke>) -> Performance? {
+  proved require evening.receptions.is_empty()
+
+  claim if result is some(live) {
+    identical(live.evening, old evening) and live.jokes == old jokes
+  } else {
+    (old jokes).is_empty()
+  }
+
   if jokes.is_empty() { none } else { Performance { evening, jokes } }
 }
 
@@ -30,6 +41,12 @@ pub fn Performance.visible_reaction(self, resident: Resident) -> Reaction? {
 
 // Returns false if the act is over.
 pub fn Performance.advance(edit self) -> Bool {
+  claim if result {
+    @is_one_beat_after(old self)
+  } else {
+    identical(self, old self) and @is_complete()
+  }
+
   reception = @reception() else {
     @evening.perform(@joke())
     @beat = :punchline
@@ -45,4 +62,20 @@ pub fn Performance.advance(edit self) -> Bool {
   @at += 1
   @beat = :setup
   true
+}
+
+// The act always moves forward, and only a punchline changes the show.
+pub spec fn Performance.is_one_beat_after(self, earlier: Performance) -> Bool {
+  has_moved_on = @at == earlier.at + 1 or @at == earlier.at and Int(@beat) > Int(earlier.beat)
+  has_moved_on
+    and @jokes == earlier.jokes
+    and if earlier.beat is :setup {
+      @evening.is_one_joke_after(earlier.evening, earlier.jokes[earlier.at])
+    } else {
+      identical(@evening, earlier.evening)
+    }
+}
+
+pub spec fn Performance.is_complete(self) -> Bool {
+  @evening.receptions.map(reception => reception.joke) == @jokes
 }

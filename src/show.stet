@@ -80,20 +80,27 @@ pub fn Show.points(self) -> Int { @receptions.sum(reception => reception.points(
 pub fn Show.perform(edit self, joke: Joke) {
   require joke.setup != joke.punchline
 
-  claim @receptions.size == old @receptions.size + 1 and (old @receptions).is_prefix_of(@receptions)
-  claim @latest().joke == joke and @seating == old @seating
-  claim (old @talk).events.is_prefix_of(@talk.events)
-  claim @endings == old @endings + [@talk.events.size]
-  claim @latest().has_right_reactions(old @talk, @talk)
-  claim @latest().has_right_whisperers(@seating)
-  claim @latest().has_needed_whispers(old @talk)
-  claim records_only(@latest().whispers, old @talk, @talk)
-  claim @latest().teaches_only_by_whispers(old @talk, @talk)
-  claim @latest().is_one_hearing(old @talk, @talk)
+  claim @is_one_joke_after(old self, joke)
 
   reception = deliver(edit @talk, @seating, joke)
   @receptions.push(reception)
   @endings = proof_only(@endings + [@talk.events.size])
+}
+
+// Says that this joke has been performed once, by the rules, and that nothing else has happened.
+pub spec fn Show.is_one_joke_after(self, earlier: Show, joke: Joke) -> Bool {
+  @seating == earlier.seating
+    and earlier.talk.events.is_prefix_of(@talk.events)
+    and earlier.receptions.is_prefix_of(@receptions)
+    and @receptions.size == earlier.receptions.size + 1
+    and @endings == earlier.endings + [@talk.events.size]
+    and @latest().joke == joke
+    and @latest().has_right_reactions(earlier.talk, @talk)
+    and @latest().has_right_whisperers(@seating)
+    and @latest().has_needed_whispers(earlier.talk)
+    and @latest().teaches_only_by_whispers(earlier.talk, @talk)
+    and @latest().is_one_hearing(earlier.talk, @talk)
+    and records_only(@latest().whispers, earlier.talk, @talk)
 }
 
 spec fn Show.latest(self) -> Reception {

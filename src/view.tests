@@ -159,6 +159,52 @@ test "a joke goes from the notebook to the stage, and then into the paper" {
   expect page.contains("saw it")
 }
 
+// Returns those of the wanted words that are on these lines of the screen, in reading order.
+fn words_on(screen: Str, from: Size, to: Size, wanted: [Text]) -> List<Text> {
+  rows = screen.lines()[from..to].join("\n")
+  rows.words().map(word => "{word}").filter(word => wanted.has(word))
+}
+
+// Returns each joke's number and title, without the theme or the points that follow it.
+fn jokes_on(screen: Str) -> List<Text> {
+  screen.lines()
+    .filter(line => line.contains(" + ") and line[1] == '.')
+    .map(line => "{line.cut('(').0.trim()}")
+}
+
+// Returns the keys that move to this row of the notebook.
+fn select(row: Size) -> Text { up.repeat(11) + down.repeat(row) }
+
+test "a full act is performed in the seats and the order that the notebook showed" {
+  var player = Player.new(u64(each(1..4)))
+  player.collect(4)
+  _ = player.press("t\rt\rt\r{go_backstage}")
+  notes = player.press("{select(0)}\r{select(1)}")
+  _ = player.press("\r")
+  for (setup, punchline) in [(2, 1), (3, 0), (2, 3), (1, 3)] {
+    _ = player.press("{select(setup)}\r{select(punchline)}\r")
+  }
+
+  written = player.press("\r")
+  expect written.contains("The act is full.")
+
+  names = people.Resident.all.map(resident => "{resident.label}")
+  seats = words_on(notes, 2, 12, names)
+  expect seats.size == 12 and words_on(player.press("s"), 7, 19, names) == seats
+
+  // The first joke lands just as the notebook foretold, seat by seat.
+  foretold = words_on(notes, 2, 12, ["laughs", "groans", "half", "blank"]).map(word => {
+    if word == "laughs" { "HA!" } else if word == "groans" { "again" } else { "?" }
+  })
+
+  heard = words_on(player.press(" "), 7, 19, ["HA!", "again", "?"])
+  expect heard.size == 12 and heard.join(" ") == foretold.join(" ")
+
+  player.session.resize((80, 500))
+  page = player.press(" ".repeat(14))
+  expect page.contains("Bugle") and jokes_on(page).size == 5 and jokes_on(page) == jokes_on(written)
+}
+
 test "an empty act gets a review too" {
   var player = Player.new(1)
   expect player.press("nsysy").contains("The comic told no jokes.")
