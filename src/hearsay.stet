@@ -118,6 +118,7 @@ pub fn Hearsay.trail(self, person: Person, story: Story) -> List<Link> {
   claim terminates
   claim result.size > 0 and result[0].person == person
   claim every link in result { @is_first(link, story) }
+  claim every link in result { @events[link.at].source is not :joke }
   claim every i in 1..result.size { @events[result[i - 1].at].teller() == result[i].person }
   claim @events[result[result.size - 1].at].source is :sight
 

@@ -55,8 +55,25 @@ pub fn mentions(evening: Show, at: Size) -> List<Mention> {
     }
   }
 
+  // Each account is that resident's own, and only those who laughed have any.
+  claim every mention in result {
+    every half in mention.origins {
+      evening.receptions[at].of(mention.resident).is_laugh()
+        and evening.talk.knows(:resident(mention.resident), half.story)
+        and half == origin(evening.talk, :resident(mention.resident), half.story)
+    }
+  }
+
   reception = evening.receptions[at]
   Resident.all.map(resident => mention(evening.talk, reception, resident))
+}
+
+// A laugh is never put down to a whisper that came during a later joke.
+pub proof fn trail_ends_in_time(evening: Show, at: Size, resident: Resident, story: Story) {
+  require at < evening.receptions.size
+  require evening.receptions[at].of(resident).is_laugh() and evening.receptions[at].joke.has(story)
+
+  claim evening.talk.trail(:resident(resident), story)[0].at < evening.endings[at]
 }
 
 fn mention(talk: Hearsay, reception: Reception, resident: Resident) -> Mention {
@@ -82,11 +99,18 @@ fn mention(talk: Hearsay, reception: Reception, resident: Resident) -> Mention {
 pub fn origin(talk: Hearsay, person: Person, story: Story) -> Origin {
   proved require talk.knows(person, story)
 
+  // The account has every link of this person's trail for this story, in order.
+  claim result.story == story
+  claim result.account
+    == talk.trail(person, story).map(link => describe(talk.events[link.at])).join(", who ")
+
   steps = talk.trail(person, story).map(link => describe(talk.events[link.at]))
   Origin { story, account: steps.join(", who ") }
 }
 
 fn describe(event: Event) -> Text {
+  proved require event.source is not :joke
+
   occasion = "{event.spot.whereabouts()} ({clock.format(event.time)})"
   match event.source {
     :sight => "saw it {occasion}"
