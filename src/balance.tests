@@ -4,6 +4,7 @@ import ./act { Joke }
 import ./day { Day }
 import ./gossip
 import ./hall { Seating }
+import ./model
 import ./people { Resident }
 import ./review
 import ./show { Show }
@@ -70,10 +71,15 @@ fn destination(today: Day, style: Style) -> Spot {
   }) else panic("there are residents")
 }
 
-// Performs whichever new joke would do best, until the act is full.
-fn play(seed: u64, style: Style) -> Show {
-  var today = Day.new(seed), seating = Seating.new(), rng = random.new(seed)
+fn spend_day(seed: u64, style: Style) -> Day {
+  var today = Day.new(seed)
   while not today.is_over() { take_turn(edit today, style) }
+  today
+}
+
+// Performs whichever new joke would do best, until the act is full.
+fn best_show(seed: u64, today: Day) -> Show {
+  var seating = Seating.new(), rng = random.new(seed)
   seating.shuffle(edit rng)
   var evening = Show.new(today.talk, seating)
   known = today.talk.stories_of(:comic)
@@ -92,6 +98,8 @@ fn play(seed: u64, style: Style) -> Show {
   evening
 }
 
+fn play(seed: u64, style: Style) -> Show { best_show(seed, spend_day(seed, style)) }
+
 fn typical_stars(style: Style) -> Size {
   scores = List.filled_by(9, seed => play(u64(seed), style).points())
   review.stars(scores.sum() / scores.size)
@@ -103,7 +111,11 @@ test "collecting stories earns two stars" { expect typical_stars(:listener) == 2
 test "spreading them with care earns four stars" { expect typical_stars(:spreader) == 4 }
 
 test "after a whole day, the review traces every laugh to an eyewitness" {
-  evening = play(u64(each(0..3)), each(Style.all))
+  seed = u64(each(0..3))
+  today = spend_day(seed, each(Style.all))
+  evening = best_show(seed, today)
+  jokes = evening.receptions.map(reception => reception.joke)
+  model.expect_show(evening, today.talk, evening.seating, jokes)
   for at, reception in evening.receptions {
     for mention in review.mentions(evening, at) {
       traced = mention.origins.count(origin => origin.account.count("saw it") == 1)
