@@ -31,10 +31,25 @@ pub type Act { pub readonly jokes: List<Joke> = [] }
   claim @jokes.size <= max_jokes
   claim every joke in @jokes { joke.setup != joke.punchline }
 
+  // A pair of stories makes only one joke, in either order.
+  claim every later in 0..@jokes.size {
+    every earlier in 0..later { not is_same_pair(@jokes[earlier], @jokes[later]) }
+  }
+
+spec fn is_same_pair(a: Joke, b: Joke) -> Bool {
+  a == b or a.setup == b.punchline and a.punchline == b.setup
+}
+
 pub fn Act.new() -> Act { Act {} }
 
 pub fn Act.add(edit self, talk: Hearsay, joke: Joke) {
   claim @jokes == if succeeds { old @jokes + [joke] } else { old @jokes }
+  claim succeeds
+    == (talk.knows(:comic, joke.setup)
+      and talk.knows(:comic, joke.punchline)
+      and joke.setup != joke.punchline
+      and old @jokes.size < 5
+      and every other in old @jokes { not is_same_pair(other, joke) })
 
   if not joke.is_clear_to(talk, :comic) { fail Refusal.unknown_story }
   if joke.setup == joke.punchline { fail Refusal.same_story }
@@ -48,6 +63,8 @@ pub fn Act.add(edit self, talk: Hearsay, joke: Joke) {
 
 pub fn Act.remove(edit self, at: Size) {
   require at < @jokes.size
+
+  claim @jokes == (old @jokes).without(at)
 
   @jokes.remove(at)
 }

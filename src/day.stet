@@ -35,6 +35,11 @@ pub type Day {
   // Whatever the comic does, each planned mishap is recorded once, when its time comes.
   claim every pub method { @keeps_to_plan(old self) }
 
+  // The comic doesn't come back from backstage.
+  claim every pub method {
+    if old @comic is none { @comic is none }
+  }
+
 pub fn Day.new(seed: u64) -> Day {
   claim result.talk.events.is_empty()
 

@@ -53,6 +53,8 @@ pub fn Game.travel(edit self) {
 }
 
 pub fn Game.ask(edit self) {
+  claim Day.ask.calls.size == 1
+
   @today.ask() catch refusal { @notice = refusal.message }
 }
 
@@ -67,6 +69,9 @@ pub fn Game.offer_stories(edit self) {
 }
 
 pub fn Game.tell_selected(edit self) {
+  claim Day.tell.calls.size == 1
+  claim before Day.tell(_, story) { story == (old self).selected() }
+
   @screen = :village
   @today.tell(@stories()[@cursor]) catch refusal { @notice = refusal.message }
 }
@@ -105,7 +110,8 @@ pub fn Game.request_show(edit self) {
   claim if (old @today).now == clock.showtime and old @routine.jokes.size == 5 {
     @opens_show_from(old self)
   } else {
-    identical(self, Game { ..old self, question: @question })
+    question: Question = if (old @today).now == clock.showtime { :short_act } else { :skip_day }
+    identical(self, Game { ..old self, question })
   }
 
   if not @today.is_over() {
