@@ -54,6 +54,15 @@ test "a comic who follows a hunch sees the mishap" {
   expect today.talk.knows(:comic, hunch.story) and not today.hunches().has(hunch)
 }
 
+test "a hunch comes 30 minutes ahead" {
+  var today = Day.new(1)
+  last = today.planned[11]
+  today.wait(last.time - 31 - today.now)
+  expect not today.hunches().has(last)
+  today.wait(1)
+  expect today.hunches().has(last)
+}
+
 // The comic joins Agnes and Bert in the bakery, at the start of the day.
 fn at_the_bakery() -> Day {
   var today = Day.new(1)

@@ -3,6 +3,7 @@ import extra/tui { Color, Frame }
 import ./diary
 import ./patter
 import ./people
+import ./review
 import ./screens/map
 
 const up = "\x1b[A"
@@ -99,6 +100,23 @@ test "a story that was witnessed can be told, or not" {
   expect player.press("t").contains("Tell which story?")
   expect not player.press(escape).contains("You tell")
   expect player.press("t\r").contains("You tell")
+}
+
+test "the story that's chosen is the one that's told, once" {
+  var player = Player.new(1)
+  player.collect(2)
+  chosen = player.state.stories()[1]
+  _ = player.press("t{down}\r")
+  [line] = player.diary_lines().filter(each => each.contains("You tell")) else panic("not once")
+  expect line.contains(chosen.title)
+}
+
+test "asking gets one answer, and takes ten minutes" {
+  var player = Player.new(7)
+  expect player.play("1       6").contains("has news")
+  (events, time) = (player.state.today.talk.events.size, player.state.today.now)
+  expect player.press("a").contains(" 1 story") and player.state.today.now == time + 10
+  expect player.state.today.talk.events[events..].count(event => event.time == time) == 1
 }
 
 test "the notebook shows each resident's count of hearings" {
@@ -203,6 +221,33 @@ test "a full act is performed in the seats and the order that the notebook showe
   player.session.resize((80, 500))
   page = player.press(" ".repeat(14))
   expect page.contains("Bugle") and jokes_on(page).size == 5 and jokes_on(page) == jokes_on(written)
+}
+
+test "the paper prints each account in full, under its own laugher and joke" {
+  var player = Player.new(u64(each(1..4)))
+  player.collect(3)
+  _ = player.press("t\rt{down}\r{go_backstage}")
+  _ = player.press("{select(0)}\r{select(1)}\r{select(2)}\r{select(0)}\rsy")
+  player.session.resize((80, 500))
+  page = player.press(" ".repeat(6))
+  :review(evening) = player.state.screen else panic("the review follows the show")
+
+  var expected = "", total = 0
+  for at, reception in evening.receptions {
+    total += reception.points()
+    points = reception.points().with_noun("point", "points")
+    expected.add("{at + 1}. {reception.joke.title()} ({points}) ")
+    mentions = review.mentions(evening, at)
+    for mention in mentions.sorted_by(each => not reception.of(each.resident).is_laugh()) {
+      expected.add("{mention.summary} ")
+      for origin in mention.origins { expected.add("{origin.story.title} {origin.account} ") }
+    }
+  }
+
+  expect evening.receptions.size == 2 and expected.contains(", who saw it")
+  expect page.words().list().join(" ").contains(expected)
+  rating = page.lines()[3]
+  expect rating.count("★") == review.stars(total) and rating.contains(" {total} point")
 }
 
 test "an empty act gets a review too" {

@@ -20,6 +20,35 @@ test "outdoors, sight and sound carry three paces" {
   expect not is_nearby(Spot { x: 5, y: 4 }, Spot { x: 9, y: 4 })
 }
 
+test "outdoors, earshot is a circle" {
+  middle = Spot { x: 13, y: 7 }
+  picture = List.filled_by(7, row => {
+    List
+      .filled_by(9, column => if is_nearby(middle, Spot { x: 9 + column, y: 4 + row }) {
+        "#"
+      } else {
+        "."
+      })
+      .join("")
+  })
+
+  expect picture.join("\n") == """
+    ...###...
+    ..#####..
+    .#######.
+    .#######.
+    .#######.
+    ..#####..
+    ...###...
+    """
+}
+
+test "a doorway is indoors" {
+  doorway = Spot { x: 13, y: 11 }
+  expect Place.hall.spots().all(spot => is_nearby(doorway, spot))
+  expect not is_nearby(doorway, doorway.moved(:north))
+}
+
 test "being nearby is mutual" (a: (Column, Row), b: (Column, Row)) {
   here = Spot { x: a.0, y: a.1 }
   there = Spot { x: b.0, y: b.1 }
