@@ -102,6 +102,9 @@ pub fn Game.go_backstage(edit self) {
   claim every story: Story { @stories().has(story) == (old self).stories().has(story) }
   claim @routine == old @routine
 
+  // The spot that they left from can't change the seats, or anything else outside the day.
+  claim identical(self, Game { ..old self, today: @today, screen: :notebook })
+
   @today.go_backstage()
   @screen = :notebook
 }

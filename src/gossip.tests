@@ -31,3 +31,9 @@ test "when asked, residents tell on others before they own up" {
 
   expect answer(talk, :bert) is none
 }
+
+test "when asked, residents tell their latest news first" {
+  var talk = two_mishaps()
+  talk.record(event(:wig, :sight, persons([:bert])))
+  expect answer(talk, :bert) == :wig
+}

@@ -1,9 +1,14 @@
 import random
 import extra/tui { Color, Frame }
 import ./diary
+import ./fixtures
+import ./hall { Seating }
+import ./hearsay { Hearsay }
 import ./patter
 import ./people
+import ./performance
 import ./review
+import ./show { Show }
 import ./screens/map
 
 const up = "\x1b[A"
@@ -109,6 +114,17 @@ test "the story that's chosen is the one that's told, once" {
   _ = player.press("t{down}\r")
   [line] = player.diary_lines().filter(each => each.contains("You tell")) else panic("not once")
   expect line.contains(chosen.title)
+}
+
+test "the telling dialog warns before a third hearing" {
+  var player = after_the_handcuffs()
+  _ = player.play("1")
+  for heading in ["New to", "Old news to", "Too much for"] {
+    dialog = player.press("t").lines().filter_map(line => line.cut_text("│").1)
+    column = dialog[0].find_bytes(heading) else panic("it has that heading")
+    expect dialog[1].find_bytes("AB") == column
+    _ = player.press("\r")
+  }
 }
 
 test "asking gets one answer, and takes ten minutes" {
@@ -221,6 +237,42 @@ test "a full act is performed in the seats and the order that the notebook showe
   player.session.resize((80, 500))
   page = player.press(" ".repeat(14))
   expect page.contains("Bugle") and jokes_on(page).size == 5 and jokes_on(page) == jokes_on(written)
+}
+
+test "the notebook foretells who has half of a joke" {
+  var player = Player.new(1)
+  player.collect(4)
+  notes = player.press("n\r{down}")
+  halves = player.state.stories()[..2]
+  for resident in people.Resident.all {
+    known = halves.count(half => player.state.today.talk.knows(:resident(resident), half))
+    seat = player.state.seating.seat_of(resident)
+    outlooks: List<Text> = ["blank", "half", "laughs"]
+    expect words_on(notes, 2, 12, outlooks)[seat.row * 4 + seat.column] == outlooks[known]
+  }
+}
+
+test "the stage shows which way each whisper goes, and counts the reactions" {
+  // Bert is in front of Flo, Ezra and Gus are on either side, and June is behind.
+  var talk = Hearsay.new()
+  talk.record(fixtures.event(:swan, :sight, fixtures.persons([:flo, :bert, :gus])))
+  talk.record(fixtures.event(:wig, :sight, fixtures.persons([:flo])))
+  weary = fixtures.persons([:dot, :kit, :len])
+  for _ in 0..3 {
+    talk.record(fixtures.event(:wig, :told(:resident(:flo)), weary))
+  }
+
+  joke = act.Joke { setup: :swan, punchline: :wig }
+  live = performance.start(Show.new(talk, Seating.new()), [joke]) else panic("there's a joke")
+
+  var player = Player.new(1)
+  player.state.screen = :stage(live)
+  expect not player.press(" ").contains("psst")
+  screen = player.press(" ")
+  arrows: List<Text> = ["↑psst", "←psst", "psst→", "↓psst"]
+  expect words_on(screen, 7, 19, arrows) == arrows
+  expect screen.contains("1 laughed at once, 2 after a whisper, and 3 groaned.")
+  expect screen.contains("-2 points")
 }
 
 test "the paper prints each account in full, under its own laugher and joke" {
