@@ -176,6 +176,116 @@ fn Day.speak(edit self, teller: Person, story: Story) {
   @talk.record(Event { story, source: :told(teller), audience, time: @now, spot })
 }
 
+pub fn Day.wait(edit self, minutes: Size) {
+  claim @carries_on_from(old self, skipped: 0) and @now == min(old @now + minutes, clock.showtime)
+  claim if @comic is none { @comic_knows_same_as(old self) }
+
+  for _ in 0..minutes { @pass_minute() }
+}
+
+// The comic leaves the village for good, and it carries on without them until the show.
+pub fn Day.go_backstage(edit self) {
+  @comic = none
+  @wait(clock.showtime - @now)
+}
+
+// The day ends the same way wherever the comic left from. This is here only for its claim.
+pub fn last_spot_is_ignored(take today: Day, elsewhere: Spot) -> ProofOnly<Bool> {
+  claim result
+
+  var moved = Day { ..today, comic: elsewhere }
+  today.go_backstage()
+  moved.go_backstage()
+  proof_only(identical(today, moved))
+}
+
+pub fn Day.pass_minute(edit self) {
+  claim @carries_on_from(old self, skipped: 0) and @now == min(old @now + 1, clock.showtime)
+  claim @has_right_audiences(old @talk.events.size)
+  claim every teller: Person { @tellings_by(teller) <= (old self).tellings_by(teller) + 1 }
+  claim if @comic is none { @comic_knows_same_as(old self) }
+
+  if @is_over() { return }
+  @now += 1
+  @follow_routines()
+  due = @planned.filter(mishap => mishap.time == @now)
+  prove every story: Story {
+    @times_due(story) == (old self).times_due(story) + due.count(mishap => mishap.story == story)
+  } by {
+    falls_due_once(@planned, @now, story)
+  }
+
+  @befall_all(due)
+  @chat_around()
+}
+
+fn Day.befall_all(edit self, due: [Mishap]) {
+  claim @stands_still_since(old self) and @has_right_audiences(old @talk.events.size)
+  claim every teller: Person { @tellings_by(teller) == (old self).tellings_by(teller) }
+  claim every story: Story {
+    @sightings(story) == (old self).sightings(story) + due.count(mishap => mishap.story == story)
+  }
+
+  for at, mishap in due {
+    invariant every story: Story {
+      @sightings(story)
+        == (old self).sightings(story) + due[..at].count(each => each.story == story)
+    }
+
+    @befall(mishap)
+  }
+}
+
+fn Day.chat_around(edit self) {
+  claim @stands_still_since(old self) and @has_right_audiences(old @talk.events.size)
+  claim every teller: Person { @tellings_by(teller) <= (old self).tellings_by(teller) + 1 }
+  claim every story: Story { @sightings(story) == (old self).sightings(story) }
+
+  for at, resident in Resident.all {
+    invariant every teller: Person {
+      has_had_turn = teller is :resident(other) and Int(other) < at
+      @tellings_by(teller) <= (old self).tellings_by(teller) + if has_had_turn { 1 } else { 0 }
+    }
+
+    if @rng.below(resident.gossip_minutes) == 0 { @chat(resident) }
+  }
+}
+
+fn Day.chat(edit self, resident: Resident) {
+  claim if @next_event(old self) is some(event) {
+    @is_one_event_after(old self) and @is_telling(event, :resident(resident))
+  } else {
+    @stands_still_since(old self)
+  }
+
+  topics = gossip.topics(@talk, resident, @listeners(:resident(resident)))
+  if @rng.choice(topics) is some(story) { @speak(:resident(resident), story) }
+}
+
+fn Day.befall(edit self, mishap: Mishap) {
+  claim @is_one_event_after(old self)
+  claim @next_event(old self) is some(event) and event.story == mishap.story and @is_sighting(event)
+
+  spot = @spot_of(mishap.story.victim)
+  audience = @people_near(spot)
+  @talk.record(Event { story: mishap.story, source: :sight, audience, time: @now, spot })
+}
+
+fn Day.follow_routines(edit self) {
+  for resident in Resident.all {
+    edit walker = @walkers[resident]
+    for stint, place in resident.routine {
+      if resident.stint_start(stint) != @now { continue }
+      goal = resident.spot_at(place)
+      walker.route = village.route(walker.spot, spot => spot == goal)
+    }
+
+    if walker.route.pop_front() is some(next) { walker.spot = next }
+  }
+}
+
+// The rest of this file is only for the claims above.
+
 // Says that nobody has moved and no time has passed, though the record may have grown.
 spec fn Day.stands_still_since(self, earlier: Day) -> Bool {
   earlier.talk.events.is_prefix_of(@talk.events)
@@ -263,118 +373,10 @@ spec fn Day.comic_knows_same_as(self, earlier: Day) -> Bool {
   }
 }
 
-pub fn Day.wait(edit self, minutes: Size) {
-  claim @carries_on_from(old self, skipped: 0) and @now == min(old @now + minutes, clock.showtime)
-  claim if @comic is none { @comic_knows_same_as(old self) }
-
-  for _ in 0..minutes { @pass_minute() }
-}
-
-// The comic leaves the village for good, and it carries on without them until the show.
-pub fn Day.go_backstage(edit self) {
-  @comic = none
-  @wait(clock.showtime - @now)
-}
-
-// The day ends the same way wherever the comic left from. This is here only for its claim.
-pub fn last_spot_is_ignored(take today: Day, elsewhere: Spot) -> ProofOnly<Bool> {
-  claim result
-
-  var moved = Day { ..today, comic: elsewhere }
-  today.go_backstage()
-  moved.go_backstage()
-  proof_only(identical(today, moved))
-}
-
-pub fn Day.pass_minute(edit self) {
-  claim @carries_on_from(old self, skipped: 0) and @now == min(old @now + 1, clock.showtime)
-  claim @has_right_audiences(old @talk.events.size)
-  claim every teller: Person { @tellings_by(teller) <= (old self).tellings_by(teller) + 1 }
-  claim if @comic is none { @comic_knows_same_as(old self) }
-
-  if @is_over() { return }
-  @now += 1
-  @follow_routines()
-  due = @planned.filter(mishap => mishap.time == @now)
-  prove every story: Story {
-    @times_due(story) == (old self).times_due(story) + due.count(mishap => mishap.story == story)
-  } by {
-    falls_due_once(@planned, @now, story)
-  }
-
-  @befall_all(due)
-  @chat_around()
-}
-
 proof fn falls_due_once(planned: [Mishap], now: Int, story: Story) {
   claim planned.count(mishap => mishap.story == story and mishap.time <= now)
     == planned.count(mishap => mishap.story == story and mishap.time <= now - 1)
       + planned.filter(mishap => mishap.time == now).count(mishap => mishap.story == story)
 
   if planned.size > 0 { falls_due_once(planned[..planned.size - 1], now, story) }
-}
-
-fn Day.befall_all(edit self, due: [Mishap]) {
-  claim @stands_still_since(old self) and @has_right_audiences(old @talk.events.size)
-  claim every teller: Person { @tellings_by(teller) == (old self).tellings_by(teller) }
-  claim every story: Story {
-    @sightings(story) == (old self).sightings(story) + due.count(mishap => mishap.story == story)
-  }
-
-  for at, mishap in due {
-    invariant every story: Story {
-      @sightings(story)
-        == (old self).sightings(story) + due[..at].count(each => each.story == story)
-    }
-
-    @befall(mishap)
-  }
-}
-
-fn Day.chat_around(edit self) {
-  claim @stands_still_since(old self) and @has_right_audiences(old @talk.events.size)
-  claim every teller: Person { @tellings_by(teller) <= (old self).tellings_by(teller) + 1 }
-  claim every story: Story { @sightings(story) == (old self).sightings(story) }
-
-  for at, resident in Resident.all {
-    invariant every teller: Person {
-      has_had_turn = teller is :resident(other) and Int(other) < at
-      @tellings_by(teller) <= (old self).tellings_by(teller) + if has_had_turn { 1 } else { 0 }
-    }
-
-    if @rng.below(resident.gossip_minutes) == 0 { @chat(resident) }
-  }
-}
-
-fn Day.chat(edit self, resident: Resident) {
-  claim if @next_event(old self) is some(event) {
-    @is_one_event_after(old self) and @is_telling(event, :resident(resident))
-  } else {
-    @stands_still_since(old self)
-  }
-
-  topics = gossip.topics(@talk, resident, @listeners(:resident(resident)))
-  if @rng.choice(topics) is some(story) { @speak(:resident(resident), story) }
-}
-
-fn Day.befall(edit self, mishap: Mishap) {
-  claim @is_one_event_after(old self)
-  claim @next_event(old self) is some(event) and event.story == mishap.story and @is_sighting(event)
-
-  spot = @spot_of(mishap.story.victim)
-  audience = @people_near(spot)
-  @talk.record(Event { story: mishap.story, source: :sight, audience, time: @now, spot })
-}
-
-fn Day.follow_routines(edit self) {
-  for resident in Resident.all {
-    edit walker = @walkers[resident]
-    for stint, place in resident.routine {
-      if resident.stint_start(stint) != @now { continue }
-      goal = resident.spot_at(place)
-      walker.route = village.route(walker.spot, spot => spot == goal)
-    }
-
-    if walker.route.pop_front() is some(next) { walker.spot = next }
-  }
 }
