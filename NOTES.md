@@ -24,10 +24,12 @@
 - Backstage is nearby nobody, even those in the hall. Routines, mishaps and gossip carry on, but no story is told for the comic's sake, and the map has no comic and no lit area.
 - The comic goes backstage by agreeing to wait there, or by pressing Enter at seven, and doesn't come back. Waiting with Space is waiting in the village.
 - The comic senses a mishap 30 minutes ahead, and learns where a missed one happened, but not what it was.
-- Residents don't volunteer their own mishaps, or a story that they've already shared with everyone present. If asked, they own up once they have nothing else to tell.
+- Residents don't volunteer their own mishaps, or a story that they've already shared with everyone present. If asked, they tell their latest news first, and own up once they have nothing else to tell.
 - Bystanders hear the answer when the comic asks, and it counts as a hearing for them.
 - The notebook shows tonight's seats, and every resident's true count for each story that the comic knows. A count of ten or more is a + in the grid, and is given in full on the seating plan.
 - A pair of stories makes only one joke, in either order. An act may be short, or empty.
 - A whisper explains the setup first, and nobody is whispered a half that they know. Groaners get no whispers.
+- Laughers whisper in alphabetical order, so the review credits the first neighbor who could explain a half.
+- Someone who is sick of both halves is reported as groaning at the setup.
 - The stars begin at 1, 40, 75, 105 and 130 points.
 - Playing again starts the day with the next number.
