@@ -14,7 +14,12 @@ const stage = Place.hall.spots()[0]
 
 pub type Reaction = laughs_first | laughs_late | puzzled | groans(story: Story, hearings: Size)
 
-pub fn Reaction.is_laugh(self) -> Bool { self is :laughs_first | :laughs_late }
+pub fn Reaction.is_laugh(self) -> Bool {
+  // The claims about laughers use this, so they'd cover fewer people if it were wrong.
+  claim result == (self is not :puzzled and self is not :groans(_, _))
+
+  self is :laughs_first | :laughs_late
+}
 
 pub data Whisper { teller: Resident, listener: Resident, story: Story }
 
