@@ -239,6 +239,23 @@ test "a full act is performed in the seats and the order that the notebook showe
   expect page.contains("Bugle") and jokes_on(page).size == 5 and jokes_on(page) == jokes_on(written)
 }
 
+test "the notebook foretells the groans at a story that earlier jokes wear out" {
+  var player = Player.new(2)
+  player.collect(5)
+  _ = player.press("t\r{go_backstage}")
+  for punchline in 1..=3 { _ = player.press("{select(0)}\r{select(punchline)}\r") }
+  foretold = words_on(player.press("{select(0)}\r{select(4)}"), 2, 12, ["laughs", "groans"])
+
+  _ = player.press("\rsy" + " ".repeat(12))
+  :review(evening) = player.state.screen else panic("the review follows the show")
+  reactions = evening.receptions[3].reactions
+  laughs = reactions.count(reaction => reaction is :laughs_first)
+  groans = reactions.count(reaction => reaction is :groans(_, _))
+  expect groans > laughs
+  expect (foretold.count(word => word == "laughs"), foretold.count(word => word == "groans"))
+    == (laughs, groans)
+}
+
 test "the notebook foretells who has half of a joke" {
   var player = Player.new(1)
   player.collect(4)
