@@ -256,6 +256,47 @@ test "the notebook foretells the groans at a story that earlier jokes wear out" 
     == (laughs, groans)
 }
 
+// Returns the keys that pick one of the first five stories as a setup, and move to another.
+fn draft_any(edit rng: random.Rng) -> Text {
+  setup = rng.below(5)
+  "{select(setup)}\r{select((setup + 1 + rng.below(4)) % 5)}"
+}
+
+test "wherever a joke comes in the act, it lands as the notebook foretold" (
+  number: u64,
+  whims: u64,
+) {
+  var player = Player.new(number), rng = random.new(whims)
+  player.collect(5)
+  _ = player.press(if player.state.today.is_over() { "\r" } else { go_backstage })
+  while player.state.routine.jokes.size < 5 { _ = player.press("{draft_any(edit rng)}\r") }
+  at = rng.below(5)
+  for size in reverse at..5 { _ = player.press("{1 + rng.below(size + 1)}") }
+  var notes = ""
+  while player.state.routine.jokes.size == at {
+    notes = player.press(draft_any(edit rng))
+    _ = player.press("\r")
+  }
+
+  _ = player.press("sy")
+  while player.state.screen is :stage(live) and live.at < at { _ = player.press(" ") }
+  :stage(before) = copy player.state.screen else panic("the joke is about to be told")
+  _ = player.press(" ")
+  :stage(after) = player.state.screen else panic("the joke has just been told")
+
+  foretold = words_on(notes, 2, 12, ["laughs", "groans", "half", "blank"])
+  for resident in people.Resident.all {
+    knew_half =
+      before.joke().halves().any(half => before.evening.talk.knows(:resident(resident), half))
+    seat = after.evening.seating.seat_of(resident)
+    expect foretold[seat.row * 4 + seat.column] == match after.evening.receptions[at].of(resident) {
+      :laughs_first => "laughs"
+      :groans(_, _) => "groans"
+      :laughs_late | :puzzled => if knew_half { "half" } else { "blank" }
+    }
+  }
+}
+
 test "the notebook foretells who has half of a joke" {
   var player = Player.new(1)
   player.collect(4)
