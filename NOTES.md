@@ -27,6 +27,7 @@
 - Residents don't volunteer their own mishaps, or a story that they've already shared with everyone present. If asked, they tell their latest news first, and own up once they have nothing else to tell.
 - Bystanders hear the answer when the comic asks, and it counts as a hearing for them.
 - The notebook shows tonight's seats, and every resident's true count for each story that the comic knows. A count of ten or more is a + in the grid, and is given in full on the seating plan.
+- While a joke is being written, each seat says how it would land before its own whispers: laughs, groans, half or blank. That allows for the earlier jokes in the act and their whispers, but not for gossip that's still to come.
 - A pair of stories makes only one joke, in either order. An act may be short, or empty.
 - A whisper explains the setup first, and nobody is whispered a half that they know. Groaners get no whispers.
 - Laughers whisper in alphabetical order, so the review credits the first neighbor who could explain a half.

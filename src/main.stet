@@ -7,6 +7,7 @@ import screen_io { ScreenIo }
 import terminal
 import extra/term_ui as ui
 import ./day
+import ./forecast
 import ./game { Game }
 import ./hearsay
 import ./show
@@ -15,9 +16,10 @@ import ./view
 // Nothing writes to the record but a telling, a mishap and a joke, which each have their claims.
 claim never uses hearsay.Hearsay.record except [day.Day.speak, day.Day.befall, show.Show.perform]
 
-// There's one way onto the stage, and one way to perform a joke.
-claim never uses show.Show.new except [game.Game.go_on_stage]
-claim never uses show.Show.perform except [game.Game.continue_show]
+// There's one way onto the stage, and one way to perform a joke. A forecast rehearses on a copy,
+// which it throws away.
+claim never uses show.Show.new except [game.Game.go_on_stage, forecast.outlooks]
+claim never uses show.Show.perform except [game.Game.continue_show, forecast.outlooks]
 
 // Wander a village collecting incidents for tonight's comedy act.
 data Options {

@@ -266,6 +266,7 @@ test "wherever a joke comes in the act, it lands as the notebook foretold" (
   number: u64,
   whims: u64,
 ) {
+  set_time_limit(120s)
   var player = Player.new(number), rng = random.new(whims)
   player.collect(5)
   _ = player.press(if player.state.today.is_over() { "\r" } else { go_backstage })

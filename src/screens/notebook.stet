@@ -2,6 +2,7 @@
 import extra/term_ui as ui
 import extra/tui { Run, Style }
 import /src/act { Joke }
+import /src/forecast { Outlook }
 import /src/game { Game }
 import /src/hearsay { Hearsay }
 import /src/people { Resident }
@@ -83,35 +84,39 @@ table tally_style(patience: Int) -> Style {
 }
 
 fn seating_plan(state: Game) {
+  notes = seat_notes(state)
   ui.label("Tonight's seats", style: palette.heading)
   ui.canvas(
     (edit frame) => for resident in Resident.all {
       seat = state.seating.seat_of(resident)
       (left, top) = (seat.column * seat_width, 1 + seat.row * 3)
       frame.put(left, top, resident.label, palette.plain)
-      frame.put_row(left, top + 1, [outlook(state, resident)])
+      frame.put_row(left, top + 1, [notes[Int(resident)]])
     }
   )
 
   ui.text("A laugher whispers one half to each puzzled neighbor.", style: palette.muted)
 }
 
-// Says how this resident would take the joke that's being written, or else the selected story.
-fn outlook(state: Game, resident: Resident) -> Run {
-  story = state.selected() else return Run { text: "" }
+// Says how each resident would take the joke that's being written, or else the selected story.
+fn seat_notes(state: Game) -> List<Run> {
+  story = state.selected() else return Resident.all.map(_ => Run { text: "" })
   talk = state.today.talk
   setup = state.setup else story
-  if setup == story { return tally(talk, resident, story) }
-  joke = Joke { setup, punchline: story }
-  match show.first_reaction(talk, joke, resident) {
-    :laughs_first | :laughs_late => Run { text: "laughs", style: palette.good }
-    :groans(_, _) => Run { text: "groans", style: palette.bad }
-    :puzzled if joke.halves().any(half => talk.knows(:resident(resident), half)) => Run {
-      text: "half",
-      style: palette.notable,
-    }
-    :puzzled => Run { text: "blank", style: palette.muted }
+  if setup == story {
+    return Resident.all.map(resident => tally(talk, resident, story))
   }
+
+  joke = Joke { setup, punchline: story }
+  outlooks = forecast.outlooks(talk, state.seating, state.routine.jokes, joke)
+  outlooks.map(outlook => Run { text: outlook.name, style: outlook_style(outlook) })
+}
+
+table outlook_style(outlook: Outlook) -> Style {
+  :laughs => palette.good
+  :groans => palette.bad
+  :half   => palette.notable
+  :blank  => palette.muted
 }
 
 fn running_order(state: Game) {
