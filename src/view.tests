@@ -1,3 +1,4 @@
+import colors { ColorSupport }
 import random
 import extra/tui { Color, Frame }
 import ./diary
@@ -73,6 +74,39 @@ test "the map has the comic and a numbered sign for each place" {
   screen = player.press("")
   expect screen.contains("@") and screen.contains("1 bakery") and screen.contains("0 pub")
   expect village.Place.all.all(place => screen.contains(place.label.cut(' ').0))
+}
+
+// Returns the background that a terminal with these colors shows for this one.
+fn shown_as(background: Color, support: ColorSupport) -> Color {
+  var terminal = tui.Pane.new(80, 24, 0)
+  _ = terminal.push(tui.format_runs([Run { text: "x", style: Style { background } }], support))
+  terminal.row(0)[0].style.background
+}
+
+fn is_red(color: Color) -> Bool {
+  match color {
+    :red | :numbered(1 | 9) => true
+    // These make a cube, with six levels each of red, green and blue.
+    :numbered(n) if 16 <= n < 232 => (n - 16) / 36 > 2 * max((n - 16) / 6 % 6, (n - 16) % 6)
+    else => false
+  }
+}
+
+fn red_signs(frame: Frame, support: ColorSupport) -> List<village.Place> {
+  runs = frame.runs().flat_map(row => row.filter(run => run.style.background is not :usual))
+  village.Place.all.filter(place => {
+    sign = runs.first_where(run => run.text == "{map.key(place)} {place.label.cut(' ').0}") else {
+      panic("each place has a sign")
+    }
+
+    is_red(shown_as(sign.style.background, support))
+  })
+}
+
+test "no sign is red on a quiet morning, on a terminal with 16 colors" {
+  var player = Player.new(7)
+  expect player.press("").contains("All is quiet.")
+  expect red_signs(player.render(), :ansi16) == []
 }
 
 test "an arrow or a letter takes a pace, and Space waits" {
