@@ -109,6 +109,27 @@ test "no sign is red on a quiet morning, on a terminal with 16 colors" {
   expect red_signs(player.render(), :ansi16) == []
 }
 
+test "on any color terminal, a sign is red just when a mishap is coming there" (
+  number: u64,
+  time: clock.Minute,
+) {
+  var player = Player.new(number)
+  player.state.today.wait(time - clock.morning)
+  frame = player.render()
+  player.state.today.wait(30)
+  sights = player.state.today.talk.events.filter(event => event.source is :sight)
+  troubled = village.Place.all.filter(place => {
+    sights.any(event => event.time > time and place.has(event.spot))
+  })
+
+  for support in [ColorSupport.ansi16, ColorSupport.ansi256, ColorSupport.true_color] {
+    expect red_signs(frame, support) == troubled
+
+    // The lit area shows too. The map's top left corner is out of the comic's sight.
+    expect shown_as(lit, support) != shown_as(frame.runs()[1][0].style.background, support)
+  }
+}
+
 test "an arrow or a letter takes a pace, and Space waits" {
   var player = Player.new(1)
   expect player.press("{up}h").contains("9:02am")
