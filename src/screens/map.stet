@@ -7,7 +7,8 @@ import /src/village { Place, Spot, Terrain }
 
 const columns = village.width * 2
 
-const wall_color = 137
+// This is cream. A terminal with 16 colors would show a brown as red, which means trouble.
+const quiet_sign_color = 187
 
 // A quotation mark follows someone for this long after they tell a story.
 const chatter_minutes = 6
@@ -18,7 +19,7 @@ table look(terrain: Terrain) -> (Str, u8) {
   :crops   => ("vv", 142)
   :lane    => ("░░", 101)
   :floor   => ("  ", 137)
-  :wall    => ("██", wall_color)
+  :wall    => ("██", 137)
   :tree    => ("♣♣", 34)
   :water   => ("≈≈", 39)
   :pump    => ("╓╴", 250)
@@ -57,7 +58,7 @@ fn draw_sign(edit frame: Frame, today: Day, place: Place) {
   style = if today.hunches().any(hunch => hunch.story.place == place) {
     Style { color: :numbered(231), background: :numbered(160), bold: true }
   } else {
-    Style { color: :numbered(16), background: :numbered(wall_color) }
+    Style { color: :numbered(16), background: :numbered(quiet_sign_color) }
   }
 
   frame.put(place.left * 2 + place.columns - sign.size / 2, row, sign, style)
