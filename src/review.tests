@@ -1,6 +1,7 @@
 import ./act { Joke }
 import ./fixtures { event, persons }
 import ./hall { Seating }
+import ./village { Spot }
 
 test "the review traces both halves for each laugher, and counts a groaner's hearings" {
   var talk = Hearsay.new()
@@ -27,6 +28,14 @@ test "the review traces both halves for each laugher, and counts a groaner's hea
   expect report[1].origins.map(each => each.account)
     == [seen, "got it in a whisper from Agnes, who {told}"]
   expect report[2].origins.is_empty() and report[3].origins.is_empty()
+}
+
+test "a story that's told among the crops was heard at the farm" {
+  var talk = Hearsay.new()
+  talk.record(event(:pig, :sight, [:comic]))
+  crops = Spot { x: 26, y: 6 }
+  talk.record(Event { ..event(:pig, :told(:comic), persons([:june])), spot: crops })
+  expect origin(talk, :resident(:june), :pig).account.starts_with("heard it at the farm")
 }
 
 expect [-120, 0, 1, 180].map(points => stars(points)) == [0, 0, 1, 5]
