@@ -71,3 +71,16 @@ test "a spot is named after its place" {
   expect Place.green.spots()[0].whereabouts() == "on the green"
   expect Spot { x: 19, y: 4 }.whereabouts() == "in the lane"
 }
+
+test "wherever someone can stand, the spot's name is true of it" {
+  spot = Spot { x: each(0..width), y: each(0..height) }
+  if not spot.terrain().is_walkable { return }
+  words = spot.whereabouts()
+  if Place.all.first_where(each => words.ends_with(" the {each.label}")) is some(place) {
+    expect place.has(spot, margin: 2) and place.is_indoors == (spot.terrain() is :floor)
+  } else {
+    expect not Place.all.any(place => place.has(spot))
+    ground = if spot.terrain() is :flowers { Terrain.grass } else { spot.terrain() }
+    expect words.ends_with(" the {ground.name}")
+  }
+}
