@@ -31,6 +31,7 @@
 - A pair of stories makes only one joke, in either order. An act may be short, or empty.
 - A whisper explains the setup first, and nobody is whispered a half that they know. Groaners get no whispers.
 - Laughers whisper in alphabetical order, so the review credits the first neighbor who could explain a half.
+- The review names a spot after the place that it's in or beside. The crops are at the farm, and anywhere else is in the lane or on the grass.
 - Someone who is sick of both halves is reported as groaning at the setup.
 - The stars begin at 1, 40, 75, 105 and 130 points.
 - Playing again starts the day with the next number.

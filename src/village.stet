@@ -89,7 +89,14 @@ fn Spot.building(self) -> Place? {
 
 // Says where this is, as in "at the pond".
 pub fn Spot.whereabouts(self) -> Text {
-  place = Place.all.first_where(each => each.has(self, margin: 1)) else return "in the lane"
+  place = Place.all.first_where(each => each.has(self, margin: 1)) else {
+    return match @terrain() {
+      :lane => "in the lane"
+      :crops => "at the farm"
+      else => "on the grass"
+    }
+  }
+
   if place is :green { "on the green" } else { "at the {place.label}" }
 }
 
