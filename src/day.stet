@@ -35,6 +35,12 @@ pub type Day {
   // Whatever the comic does, each planned mishap is recorded once, when its time comes.
   claim every pub method { @keeps_to_plan(old self) }
 
+  // Each new event came through `record`, so no other method of Hearsay can add to a count.
+  claim every pub method {
+    (old @talk.events).is_prefix_of(@talk.events)
+      and @talk.events.size == old @talk.events.size + Hearsay.record.calls.size
+  }
+
   // The comic doesn't come back from backstage.
   claim every pub method {
     if old @comic is none { @comic is none }
