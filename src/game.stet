@@ -4,6 +4,7 @@ import ./act { Act, Joke }
 import ./clock
 import ./day { Day }
 import ./hall { Seating }
+import ./hearsay { Hearsay }
 import ./performance { Performance }
 import ./show { Show }
 import ./stories { Story }
@@ -43,6 +44,8 @@ pub fn Game.selected(self) -> Story? { @stories().get(@cursor) }
 
 // Takes one pace toward the destination.
 pub fn Game.travel(edit self) {
+  claim @has_kept(old self, new_events: Hearsay.record.calls.size)
+
   place = @destination else return
   if @today.comic is some(here) and village.first_step(here, place) is some(direction) {
     @today.walk(direction)
@@ -54,6 +57,7 @@ pub fn Game.travel(edit self) {
 
 pub fn Game.ask(edit self) {
   claim Day.ask.calls.size == 1
+  claim @has_kept(old self, new_events: Hearsay.record.calls.size)
 
   @today.ask() catch refusal { @notice = refusal.message }
 }
@@ -71,9 +75,16 @@ pub fn Game.offer_stories(edit self) {
 pub fn Game.tell_selected(edit self) {
   claim Day.tell.calls.size == 1
   claim before Day.tell(_, story) { story == (old self).selected() }
+  claim @has_kept(old self, new_events: Hearsay.record.calls.size)
 
   @screen = :village
   @today.tell(@stories()[@cursor]) catch refusal { @notice = refusal.message }
+}
+
+// Says that the game's own record has all that it had, and this many events more.
+spec fn Game.has_kept(self, earlier: Game, new_events: Int) -> Bool {
+  earlier.today.talk.events.is_prefix_of(@today.talk.events)
+    and @today.talk.events.size == earlier.today.talk.events.size + new_events
 }
 
 // Makes the selected story a setup, or the punchline for the one that's already been picked.

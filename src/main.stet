@@ -16,6 +16,9 @@ import ./view
 // Nothing writes to the record but a telling, a mishap and a joke, which each have their claims.
 claim never uses hearsay.Hearsay.record except [day.Day.speak, day.Day.befall, show.Show.perform]
 
+// Only a new game starts a new record.
+claim never uses hearsay.Hearsay.new except [game.Game.new]
+
 // There's one way onto the stage, and one way to perform a joke. A forecast rehearses on a copy,
 // which it throws away.
 claim never uses show.Show.new except [game.Game.go_on_stage, forecast.outlooks]
