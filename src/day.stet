@@ -41,6 +41,9 @@ pub type Day {
       and @talk.events.size == old @talk.events.size + Hearsay.record.calls.size
   }
 
+  // However the time passes, each resident gossips at most once a minute.
+  claim every pub method except [ask, tell] { @carries_on_from(old self, skipped: 0) }
+
   // The comic doesn't come back from backstage.
   claim every pub method {
     if old @comic is none { @comic is none }
@@ -104,7 +107,14 @@ pub fn Day.is_over(self) -> Bool { @now == clock.showtime }
 
 // A pace takes a minute. Bumping into something takes no time.
 pub fn Day.walk(edit self, direction: Direction) {
-  claim @carries_on_from(old self, skipped: 0) and @has_right_audiences(old @talk.events.size)
+  claim @has_right_audiences(old @talk.events.size)
+  claim if old @comic is some(from)
+      and old @now < clock.showtime
+      and from.moved(direction).terrain().is_walkable {
+    @comic == from.moved(direction) and @now == old @now + 1
+  } else {
+    identical(self, old self)
+  }
 
   here = @comic else return
   next = here.moved(direction)
@@ -183,7 +193,7 @@ fn Day.speak(edit self, teller: Person, story: Story) {
 }
 
 pub fn Day.wait(edit self, minutes: Size) {
-  claim @carries_on_from(old self, skipped: 0) and @now == min(old @now + minutes, clock.showtime)
+  claim @now == min(old @now + minutes, clock.showtime)
   claim if @comic is none { @comic_knows_same_as(old self) }
 
   for _ in 0..minutes { @pass_minute() }
@@ -206,7 +216,7 @@ pub fn last_spot_is_ignored(take today: Day, elsewhere: Spot) -> ProofOnly<Bool>
 }
 
 pub fn Day.pass_minute(edit self) {
-  claim @carries_on_from(old self, skipped: 0) and @now == min(old @now + 1, clock.showtime)
+  claim @now == min(old @now + 1, clock.showtime)
   claim @has_right_audiences(old @talk.events.size)
   claim every teller: Person { @tellings_by(teller) <= (old self).tellings_by(teller) + 1 }
   claim if @comic is none { @comic_knows_same_as(old self) }
@@ -326,12 +336,15 @@ spec fn Day.is_sighting(self, event: Event) -> Bool {
 }
 
 // Says that the record has only grown. After the first `skipped` of the new events, each is from a
-// later minute, and isn't the comic's doing.
+// later minute, and isn't the comic's doing, and nobody tells more stories than there are minutes.
 spec fn Day.carries_on_from(self, earlier: Day, skipped: Size) -> Bool {
   earlier.now <= @now
     and earlier.talk.events.is_prefix_of(@talk.events)
     and every at in earlier.talk.events.size + skipped..@talk.events.size {
       earlier.now < @talk.events[at].time <= @now and @talk.events[at].teller() != :comic
+    }
+    and every teller: Person {
+      @tellings_by(teller) - earlier.tellings_by(teller) <= skipped + @now - earlier.now
     }
 }
 
