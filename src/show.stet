@@ -103,9 +103,11 @@ pub spec fn Show.is_one_joke_after(self, earlier: Show, joke: Joke) -> Bool {
     and @latest().has_right_reactions(earlier.talk, @talk)
     and @latest().has_right_whisperers(@seating)
     and @latest().has_needed_whispers(earlier.talk)
+    and explains_by_halves(@latest().whispers, joke, @talk)
     and @latest().teaches_only_by_whispers(earlier.talk, @talk)
     and @latest().is_one_hearing(earlier.talk, @talk)
     and records_only(@latest().whispers, earlier.talk, @talk)
+    and leaves_comic_alone(earlier.talk, @talk)
 }
 
 spec fn Show.latest(self) -> Reception {
@@ -156,6 +158,12 @@ spec fn Reception.has_needed_whispers(self, before: Hearsay) -> Bool {
   }
 }
 
+// A laugher explains only one half to each neighbor, and nobody is left with just the punchline.
+spec fn explains_by_halves(whispers: [Whisper], joke: Joke, after: Hearsay) -> Bool {
+  whispers.all_distinct(whisper => (whisper.teller, whisper.listener))
+    and every whisper in whispers { after.knows(:resident(whisper.listener), joke.setup) }
+}
+
 // Apart from allusions, the record gains only these whispers, so the review credits the right
 // teller.
 spec fn records_only(whispers: [Whisper], before: Hearsay, after: Hearsay) -> Bool {
@@ -189,6 +197,13 @@ spec fn Reception.is_one_hearing(self, before: Hearsay, after: Hearsay) -> Bool 
   }
 }
 
+spec fn leaves_comic_alone(before: Hearsay, after: Hearsay) -> Bool {
+  every story: Story {
+    after.knows(:comic, story) == before.knows(:comic, story)
+      and after.hearings(:comic, story) == before.hearings(:comic, story)
+  }
+}
+
 fn deliver(edit talk: Hearsay, seating: Seating, joke: Joke) -> Reception {
   require joke.setup != joke.punchline
 
@@ -197,9 +212,11 @@ fn deliver(edit talk: Hearsay, seating: Seating, joke: Joke) -> Reception {
   claim result.has_right_reactions(old talk, talk)
   claim result.has_right_whisperers(seating)
   claim result.has_needed_whispers(old talk)
+  claim explains_by_halves(result.whispers, joke, talk)
   claim records_only(result.whispers, old talk, talk)
   claim result.teaches_only_by_whispers(old talk, talk)
   claim result.is_one_hearing(old talk, talk)
+  claim leaves_comic_alone(old talk, talk)
 
   at_first = first_reactions(talk, joke)
   allude_to(edit talk, joke.setup)
@@ -258,6 +275,7 @@ fn in_the_hall(story: Story, source: Source, take audience: List<Person>) -> Eve
 // An allusion is lost on those who don't know the story.
 fn allude_to(edit talk: Hearsay, story: Story) {
   claim (old talk).events.is_prefix_of(talk.events)
+  claim leaves_comic_alone(old talk, talk)
   claim every at in (old talk).events.size..talk.events.size { talk.events[at].source is :joke }
   claim every person: Person, other: Story {
     talk.knows(person, other) == (old talk).knows(person, other)
@@ -278,6 +296,7 @@ fn allude_to(edit talk: Hearsay, story: Story) {
 fn whispering_pairs(seating: Seating, reactions: [Reaction]) -> List<(Resident, Resident)> {
   require reactions.size == Resident.all.size
 
+  claim result.all_distinct(pair => pair)
   claim every teller: Resident, listener: Resident {
     result.has((teller, listener))
       == (reactions[Int(teller)] is :laughs_first
@@ -294,6 +313,7 @@ fn whispering_pairs(seating: Seating, reactions: [Reaction]) -> List<(Resident, 
 
 fn all_pairs() -> List<(Resident, Resident)> {
   claim every a: Resident, b: Resident { result.has((a, b)) }
+  claim result.all_distinct(pair => pair)
 
   pairs = Resident.all.flat_map(a => Resident.all.map(b => (a, b)))
   prove every a: Resident, b: Resident {
@@ -305,6 +325,7 @@ fn all_pairs() -> List<(Resident, Resident)> {
 
 // In each pair, the teller has time to explain one half.
 fn whisper_around(edit talk: Hearsay, joke: Joke, pairs: [(Resident, Resident)]) -> List<Whisper> {
+  proved require pairs.all_distinct(pair => pair)
   proved require every pair in pairs { joke.is_clear_to(talk, :resident(pair.0)) }
 
   claim every whisper in result {
@@ -312,12 +333,17 @@ fn whisper_around(edit talk: Hearsay, joke: Joke, pairs: [(Resident, Resident)])
   }
 
   claim every pair in pairs { is_served(talk, joke, result, pair) }
+  claim explains_by_halves(result, joke, talk)
+  claim leaves_comic_alone(old talk, talk)
   claim only_adds(old talk, talk, result)
   claim records_only(result, old talk, talk)
   claim (old talk).events.is_prefix_of(talk.events)
 
   var whispers = List<Whisper>()
-  for (teller, listener) in pairs {
+  for at, (teller, listener) in pairs {
+    invariant every whisper in whispers { pairs[..at].has((whisper.teller, whisper.listener)) }
+    invariant explains_by_halves(whispers, joke, talk)
+    invariant leaves_comic_alone(old talk, talk)
     invariant only_adds(old talk, talk, whispers)
     invariant records_only(whispers, old talk, talk)
     invariant (old talk).events.is_prefix_of(talk.events)
