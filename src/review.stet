@@ -42,6 +42,8 @@ pub data Mention { resident: Resident, summary: Text, origins: List<Origin> = []
 pub fn mentions(evening: Show, at: Size) -> List<Mention> {
   require at < evening.receptions.size
 
+  claim never panics
+
   // Every laugher is named, along with how they came to know each half.
   claim every resident: Resident {
     joke = evening.receptions[at].joke

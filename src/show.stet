@@ -85,6 +85,7 @@ pub fn Show.points(self) -> Int { @receptions.sum(reception => reception.points(
 pub fn Show.perform(edit self, joke: Joke) {
   require joke.setup != joke.punchline
 
+  claim never panics
   claim @is_one_joke_after(old self, joke)
 
   reception = deliver(edit @talk, @seating, joke)

@@ -596,3 +596,24 @@ test "random keys lead through a whole day to a review" {
 
   expect player.state.screen is :review(_)
 }
+
+test "bursts of keys, clicks and resizes don't panic, and lead to the show only from backstage" {
+  seed = u64(each(0..4))
+  var player = Player.new(seed), rng = random.new(seed)
+  player.collect(3)
+  for _ in 0..1500 {
+    if rng.chance(0.02) {
+      player.session.resize((rng.below(200), rng.below(100)))
+      _ = player.render()
+      player.session.resize((80, 24))
+    }
+
+    if player.session.has_quit() { player.session = ui.Session.new((80, 24)) }
+    _ = player.render()
+    events = player.session.active_events()
+    for _ in 0..=rng.below(3) { player.session.send_event(events[rng.below(events.size)]) }
+    player.session.advance(50ms)
+    _ = player.render()
+    if player.state.screen is :stage(_) | :review(_) { expect player.state.today.comic is none }
+  }
+}
