@@ -130,6 +130,24 @@ test "on any color terminal, a sign is red just when a mishap is coming there" (
   }
 }
 
+test "the three soonest mishaps are listed, with their keys and their times" (
+  number: u64,
+  time: clock.Minute,
+) {
+  var player = Player.new(number)
+  player.state.today.wait(time - clock.morning)
+  screen = player.press("")
+  listed = screen.lines().filter(line => line.ends_with(" min"))
+  player.state.today.wait(30)
+  coming =
+    player.state.today.talk.events.filter(event => event.source is :sight and event.time > time)
+  expect listed.size == min(coming.size, 3)
+  for at, line in listed {
+    place = coming[at].story.place
+    expect line.ends_with("{map.key(place)} {place.label} in {coming[at].time - time} min")
+  }
+}
+
 test "an arrow or a letter takes a pace, and Space waits" {
   var player = Player.new(1)
   expect player.press("{up}h").contains("9:02am")
@@ -292,6 +310,41 @@ test "a full act is performed in the seats and the order that the notebook showe
   player.session.resize((80, 500))
   page = player.press(" ".repeat(14))
   expect page.contains("Bugle") and jokes_on(page).size == 5 and jokes_on(page) == jokes_on(written)
+}
+
+test "a number drops that joke, and no other" {
+  var player = Player.new(1)
+  player.collect(4)
+  _ = player.press("n")
+  for (setup, punchline) in [(0, 1), (2, 1), (3, 0), (2, 3), (1, 3)] {
+    _ = player.press("{select(setup)}\r{select(punchline)}\r")
+  }
+
+  at = each(0..5)
+  written = copy player.state.routine.jokes
+  _ = player.press("{at + 1}")
+  expect player.state.routine.jokes == written.filter(joke => joke != written[at])
+}
+
+test "Esc abandons a half-written joke, and changes nothing else" {
+  var player = Player.new(1)
+  player.collect(2)
+  notes = player.press("n")
+  expect player.press("\r") != notes and player.press(escape) == notes
+}
+
+test "the seating plan has each resident's count for the selected story" {
+  var player = Player.new(1)
+  player.collect(4)
+  row = each(0..4)
+  notes = player.press("{go_backstage}{select(row)}").lines()
+  (talk, story) = (player.state.today.talk, player.state.stories()[row])
+  for resident in people.Resident.all {
+    (person, seat) = (people.Person.resident(resident), player.state.seating.seat_of(resident))
+    counts = notes[4 + seat.row * 3].words().list()
+    expect counts.last_items(4)[seat.column]
+      == if talk.knows(person, story) { "{talk.hearings(person, story)}" } else { "·" }
+  }
 }
 
 test "the notebook foretells the groans at a story that earlier jokes wear out" {
