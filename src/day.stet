@@ -176,7 +176,7 @@ pub fn Day.tell(edit self, story: Story) {
 }
 
 fn Day.listeners(self, teller: Person) -> List<Person> {
-  spot = @position(teller) else return []
+  spot = @position(teller) else panic("nobody tells a story from backstage")
   @people_near(spot).filter(person => person != teller)
 }
 

@@ -134,5 +134,7 @@ pub fn route(start: Spot, is_goal: fn(Spot) -> Bool) -> Deque<Spot> {
 // Returns which way to go to reach a place, or none if `start` is already there.
 pub fn first_step(start: Spot, place: Place) -> Direction? {
   next = try route(start, spot => place.has(spot)).first()
-  Direction.all.first_where(direction => start.moved(direction) == next)
+  Direction.all.first_where(direction => start.moved(direction) == next) else {
+    panic("a route goes a pace at a time")
+  }
 }
