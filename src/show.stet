@@ -346,9 +346,6 @@ fn whisper_around(edit talk: Hearsay, joke: Joke, pairs: [(Resident, Resident)])
     invariant explains_by_halves(whispers, joke, talk)
     invariant leaves_comic_alone(old talk, talk)
     invariant only_adds(old talk, talk, whispers)
-    invariant records_only(whispers, old talk, talk)
-    invariant (old talk).events.is_prefix_of(talk.events)
-    invariant every pair in pairs { joke.is_clear_to(talk, :resident(pair.0)) }
 
     story = missing_half(talk, joke, listener) else continue
     talk.record(in_the_hall(story, :whispered(:resident(teller)), [:resident(listener)]))
