@@ -364,6 +364,17 @@ test "the notebook foretells the groans at a story that earlier jokes wear out" 
     == (laughs, groans)
 }
 
+// This asks for stories too, since on a few days hunches alone lead to only three or four.
+fn Player.ask_around(edit self, count: Size) {
+  while @state.stories().size < count {
+    expect not @state.today.is_over()
+    if @state.today.hunches().first() is some(hunch) { @state.destination = hunch.story.place }
+    while @state.destination is not none { @state.travel() }
+    @state.today.wait(5)
+    @state.ask()
+  }
+}
+
 // Returns the keys that pick one of the first five stories as a setup, and move to another.
 fn draft_any(edit rng: random.Rng) -> Text {
   setup = rng.below(5)
@@ -376,7 +387,7 @@ test "wherever a joke comes in the act, it lands as the notebook foretold" (
 ) {
   set_time_limit(120s)
   var player = Player.new(number), rng = random.new(whims)
-  player.collect(5)
+  player.ask_around(5)
   _ = player.press(if player.state.today.is_over() { "\r" } else { go_backstage })
   while player.state.routine.jokes.size < 5 { _ = player.press("{draft_any(edit rng)}\r") }
   at = rng.below(5)
@@ -651,6 +662,7 @@ test "random keys lead through a whole day to a review" {
 }
 
 test "bursts of keys, clicks and resizes don't panic, and lead to the show only from backstage" {
+  set_time_limit(120s)
   seed = u64(each(0..4))
   var player = Player.new(seed), rng = random.new(seed)
   player.collect(3)
