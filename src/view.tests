@@ -78,7 +78,7 @@ test "the map has the comic and a numbered sign for each place" {
 
 // Returns the background that a terminal with these colors shows for this one.
 fn shown_as(background: Color, support: ColorSupport) -> Color {
-  var terminal = tui.Pane.new(80, 24, 0)
+  var terminal = tui.Pane.new(2, 2, 0)
   _ = terminal.push(tui.format_runs([Run { text: "x", style: Style { background } }], support))
   terminal.row(0)[0].style.background
 }
@@ -92,14 +92,25 @@ fn is_red(color: Color) -> Bool {
   }
 }
 
+// Passers-by can hide part of a sign, so this finds each one on the day's first screen.
 fn red_signs(frame: Frame, support: ColorSupport) -> List<village.Place> {
-  runs = frame.runs().flat_map(row => row.filter(run => run.style.background is not :usual))
+  var newcomer = Player.new(0)
+  opening = newcomer.press("")
+  rows = frame.runs()
   village.Place.all.filter(place => {
-    sign = runs.first_where(run => run.text == "{map.key(place)} {place.label.cut(' ').0}") else {
-      panic("each place has a sign")
+    sign = "{map.key(place)} {place.label.cut(' ').0}"
+    row = opening.lines().find_where(line => line.contains(sign))
+      else panic("each place has a sign")
+    left = opening.lines()[row].cut_text(sign).0.char_count()
+    cells = rows[row].flat_map(run => run.text.char_list().map(c => (c, run.style.background)))
+    var reds = List<Bool>()
+    for at, letter in sign.char_list() {
+      (shown, background) = cells[left + at]
+      if shown == letter { reds.push_unique(is_red(shown_as(background, support))) }
     }
 
-    is_red(shown_as(sign.style.background, support))
+    [is_all_red] = reds else panic("some of the sign shows, and it's all one color")
+    is_all_red
   })
 }
 
