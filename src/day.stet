@@ -233,6 +233,14 @@ pub fn Day.pass_minute(edit self) {
 
   @befall_all(due)
   @chat_around()
+
+  // Without this, the claims on the new events need a long search.
+  prove every at in old @talk.events.size..@talk.events.size {
+    event = @talk.events[at]
+    event.time == @now
+      and event.teller() != :comic
+      and (@comic is not none or not event.audience.has(:comic))
+  }
 }
 
 fn Day.befall_all(edit self, due: [Mishap]) {
