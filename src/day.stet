@@ -228,6 +228,7 @@ pub fn Day.pass_minute(edit self) {
   prove every story: Story {
     @times_due(story) == (old self).times_due(story) + due.count(mishap => mishap.story == story)
   } by {
+    // What is due by now is what was due a minute ago, and what is due this very minute.
     falls_due_once(@planned, @now, story)
   }
 
