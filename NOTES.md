@@ -1,13 +1,7 @@
 # Notes
 
 ## Open questions about the spec
-- **How often is "too often"?** Three hearings before the joke starts. Seeing an incident isn't a hearing.
-- **Is a joke a hearing?** Yes, of each half that the listener already knew. A joke only alludes to its stories, so it teaches them to nobody.
-- **What if someone gets a joke and is sick of one half?** They groan, and don't whisper. So does someone who is sick of one half and doesn't know the other.
-- **How far does a whisper go?** One seat, in any of four directions, and it explains one half. Those who laugh late don't whisper in turn.
-- **Does the notebook give away too much?** Its forecast of a joke allows for the earlier jokes, so at seven it's exact. The alternative is to show only the counts, and leave that sum to the player.
-- **Should every hunch be listed?** Only the three soonest are, though each turns its sign red. About one day in four has more than three at once.
-- **Should the lit area show without color?** With NO_COLOR it doesn't, and a red sign is only bold. The lists beside the map still say who is within earshot and what's coming.
+None.
 
 ## Rules that must always hold
 1. Nobody gets a joke without having seen or been told both of its incidents.
@@ -19,23 +13,43 @@
 7. A mishap is seen, and a story is heard, by whoever is nearby and by nobody else.
 8. The comic has exactly the same stories at seven as when they went backstage, and the same jokes.
 9. Where the comic was standing when they went backstage makes no difference to anything afterward.
+10. Nothing is gained or lost overnight. At 9:00am everyone has exactly the stories and counts that they had when the show ended.
+11. The second paper traces both halves of every laugh to an eyewitness, with the right day on each step.
+12. Over the two days, each of the 24 mishaps happens exactly once.
 
 ## Other rules
-- The day runs from 9:00am to 7:00pm. An action that's refused takes no time, and one that starts before seven still counts in full.
-- Each of the twelve residents has one mishap a day, out of two. Routines are the same every day.
+- Each day runs from 9:00am to 7:00pm. An action that's refused takes no time, and one that starts before seven still counts in full.
+- Each of the twelve residents has one of their two mishaps on the first day, and the other on the second. Routines are the same every day.
 - "Nearby" means in the same building, or both outdoors and within about three paces.
 - Backstage is nearby nobody, even those in the hall. Routines, mishaps and gossip carry on, but no story is told for the comic's sake, and the map has no comic and no lit area.
-- The comic goes backstage by agreeing to wait there, or by pressing Enter at seven, and doesn't come back. Closing the notebook there shows the village, and the call to go backstage again. Waiting with Space is waiting in the village.
-- The comic senses a mishap 30 minutes ahead, and learns where a missed one happened, but not what it was.
-- Residents don't volunteer their own mishaps, or a story that they've already shared with everyone present. If asked, they tell their latest news first, and own up once they have nothing else to tell.
+- The comic goes backstage by agreeing to wait there, or by pressing Enter at seven, and doesn't come back. Closing the notebook there shows the village, and says that they are backstage and that Enter opens the notebook. Waiting with Space is waiting in the village.
+- The comic senses a mishap 30 minutes ahead, and learns where a missed one happened, but not what it was. Only the three soonest hunches are listed, though each turns its sign red.
+- With NO_COLOR the lit area doesn't show, and a red sign is only bold.
+- "Too often" is three hearings before the joke starts. Seeing an incident isn't a hearing.
+- A joke is a hearing of each half that the listener already knew. It only alludes to its stories, so it teaches them to nobody.
+- Someone who is sick of one half groans and doesn't whisper, whether or not they know the other.
+- A whisper goes one seat, in any of four directions, and explains one half. Those who laugh late don't whisper in turn.
+- Residents don't volunteer their own mishaps, or a story that they've already shared with everyone present, on either day. If asked, they tell their latest news first, and own up once they have nothing else to tell.
+- Residents who already knew a story when it was joked about have shared it with each other, though not with the comic. So have a whisperer and their listener.
 - If several residents have news, the first in alphabetical order answers.
 - Bystanders hear the answer when the comic asks, and it counts as a hearing for them.
 - The notebook shows tonight's seats, and every resident's true count for each story that the comic knows. A count of ten or more is a + in the grid, and is given in full on the seating plan.
-- While a joke is being written, each seat says how it would land before its own whispers: laughs, groans, half or blank. That allows for the earlier jokes in the act and their whispers, but not for gossip that's still to come.
+- While a joke is being written, each seat says how it would land before its own whispers: laughs, groans, half or blank. That allows for the earlier jokes in the act and their whispers, but not for gossip that's still to come, so at seven it's exact.
 - A pair of stories makes only one joke, in either order. An act may be short, or empty.
 - A whisper explains the setup first, and nobody is whispered a half that they know. Groaners get no whispers.
 - Laughers whisper in alphabetical order, so the review credits the first neighbor who could explain a half.
 - The review names a spot after the place that it's in or beside. The crops are at the farm, and anywhere else is in the lane or on the grass.
 - Someone who is sick of both halves is reported as groaning at the setup.
 - The stars begin at 1, 40, 75, 105 and 130 points.
-- Playing again starts the day with the next number.
+- Playing again, from either paper, starts the next number in a fresh village.
+
+## Other rules of the second day
+- The first paper offers to stay, whatever the score. There's no third night.
+- Everyone starts where they started yesterday. The diary and the act are empty, the opening words are new, and the top line says "second day". On stage it leaves out the village's name, to make room for the joke's.
+- The game's number alone fixes the second day's mishaps, their times and the seats.
+- Yesterday's stories can be told, asked for and gossiped about, even by someone who had one only in a whisper.
+- A pair that was performed last night is refused, in either order. Either half can go in a new pair, and a joke that was dropped wasn't performed.
+- A callback pairs a mishap of the first day with one of the second, in either order, whenever the comic learned of them. Each first laugh at it earns one more point. The act and the paper mark it.
+- The notebook and the list of stories to tell show twelve stories at a time, and scroll. A * marks a story whose mishap happened yesterday, even if the comic only heard of it today.
+- The second paper's stars and headline are for the second night alone. It also gives the first night's points, and the total.
+- In its accounts, a time from the first day reads "(9:32am yesterday)", and a whisper from the first show reads "in a whisper last night".
