@@ -51,7 +51,9 @@ fn current_screen(edit state: Game) {
   match state.screen {
     :village => {
       daytime.draw(state.today)
-      if state.today.is_over() {
+      if state.today.comic is none {
+        questions.wait_backstage(edit state)
+      } else if state.today.is_over() {
         questions.call_backstage(edit state)
       } else {
         daytime.handle_keys(edit state)
@@ -99,6 +101,7 @@ fn key_guide(state: Game) -> Str {
   if state.question is not none { return "y yes|n no" }
   if state.shows_help { return "Enter play|q quit" }
   match state.screen {
+    :village if state.today.comic is none => "Enter open the notebook|q quit"
     :village if state.today.is_over() => "Enter go backstage|q quit"
     :village => "←↑↓→ walk|0-9 go to|Space wait|a ask|t tell|n notebook|? help|q quit"
     :telling => "↑↓ choose|Enter tell everyone within earshot|Esc never mind"

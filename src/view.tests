@@ -512,6 +512,24 @@ test "at seven, the comic is called backstage" {
   expect player.press("\r").contains("Your act")
 }
 
+test "closing the notebook backstage says so, and Enter opens it again" {
+  var player = Player.new(1)
+  if each(true, false) {
+    _ = player.press(go_backstage)
+  } else {
+    player.state.today.wait(600)
+    expect player.press("").contains("Everyone is heading for the hall.")
+    _ = player.press("\r")
+  }
+
+  notes = player.press("")
+  closed = player.press(each(escape, "n"))
+  expect closed.contains("You are backstage. Enter opens the notebook.")
+  expect closed.contains("Enter open the notebook") and not closed.contains("go backstage")
+  expect player.press("q").contains("Leave the village?")
+  expect player.press("n\r") == notes
+}
+
 // Makes the screen so tall that a dialog can't hide anyone on the map, and returns its text.
 fn Player.uncover_map(edit self) -> Text {
   @session.resize((80, 48))

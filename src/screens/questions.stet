@@ -36,3 +36,11 @@ pub fn call_backstage(edit state: Game) {
     if ui.is_pressed(:char('q')) { state.question = :quit }
   })
 }
+
+pub fn wait_backstage(edit state: Game) {
+  ui.dialog("backstage", "Seven o'clock", () => {
+    ui.text("You are backstage. Enter opens the notebook.")
+    if ui.is_pressed(:enter) { state.screen = :notebook }
+    if ui.is_pressed(:char('q')) { state.question = :quit }
+  })
+}
