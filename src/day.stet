@@ -44,6 +44,9 @@ pub type Day {
   // However the time passes, each resident gossips at most once a minute.
   claim every pub method except [ask, tell] { @carries_on_from(old self, skipped: 0) }
 
+  // Whatever happens today is recorded as today's.
+  claim every pub method { @talk.dawn == old @talk.dawn }
+
   // The comic doesn't come back from backstage.
   claim every pub method {
     if old @comic is none { @comic is none }
@@ -54,18 +57,26 @@ pub fn Day.new(seed: u64) -> Day {
 
   var rng = random.new(seed)
   planned = mishaps.plan(edit rng)
+  start_morning(Hearsay.new(), planned, rng)
+}
+
+// The village wakes with the record that last night's show left, and has the rest of its mishaps.
+pub fn Day.second(take rng: Rng, take talk: Hearsay) -> Day {
+  claim result.now == clock.morning
+  claim result.talk.events == (old talk).events and result.talk.dawn == (old talk).events.size
+
+  talk.pass_night()
+  planned =
+    mishaps.schedule(edit rng, Story.all.filter(story => not talk.happened_yesterday(story)))
+  start_morning(talk, planned, rng)
+}
+
+fn start_morning(take talk: Hearsay, take planned: List<Mishap>, take rng: Rng) -> Day {
   walkers = Map.of(Resident.all, resident => {
     (resident, Walker { spot: resident.spot_at(resident.routine[0]), route: Deque() })
   })
 
-  Day {
-    now: clock.morning,
-    comic: Spot { x: 13, y: 10 },
-    talk: Hearsay.new(),
-    walkers,
-    planned,
-    rng,
-  }
+  Day { now: clock.morning, comic: Spot { x: 13, y: 10 }, talk, walkers, planned, rng }
 }
 
 pub fn Day.spot_of(self, resident: Resident) -> Spot { @walkers[resident].spot }

@@ -126,3 +126,32 @@ test "residents gossip as they would if the comic were far off in the woods" (
   while not far_off.is_over() { far_off.pass_minute() }
   expect backstage.talk.events == far_off.talk.events
 }
+
+fn second_day(seed: u64) -> Day {
+  var first = Day.new(seed)
+  first.go_backstage()
+  Day.second(random.new(seed), first.talk)
+}
+
+test "on the second day, everyone starts where they did and keeps to the same routine" {
+  var first = Day.new(1), second = second_day(1)
+  while not first.is_over() {
+    expect second.now == first.now
+    expect people.everyone.all(person => second.position(person) == first.position(person))
+    first.pass_minute()
+    second.pass_minute()
+  }
+
+  expect second.is_over()
+}
+
+test "over the two days each mishap happens once, in its own place" (seed: u64) {
+  var today = second_day(seed)
+  today.go_backstage()
+  sights = today.talk.events.filter(event => event.source is :sight)
+  expect Story.all.all(story => sights.count(event => event.story == story) == 1)
+  expect sights.all(event => event.story.place.has(event.spot))
+
+  todays = today.talk.events[today.talk.dawn..].filter(event => event.source is :sight)
+  expect Resident.all.all(resident => todays.count(event => event.story.victim == resident) == 1)
+}

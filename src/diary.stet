@@ -1,4 +1,4 @@
-// The day's events in words, as the comic experienced them.
+// Today's events in words, as the comic experienced them.
 import ./clock { Minute }
 import ./hearsay { Event, Hearsay }
 import ./people { Person }
@@ -11,7 +11,8 @@ pub data Entry { time: Minute, tone: Tone, text: Text }
 
 pub fn entries(talk: Hearsay) -> List<Entry> {
   var written = List<Entry>()
-  for at, event in talk.events {
+  for at in talk.dawn..talk.events.size {
+    event = talk.events[at]
     (tone, text) = narrate(talk.events[..at], event) else continue
     written.push(Entry { time: event.time, tone, text })
   }

@@ -24,3 +24,17 @@ test "the diary warns of a third hearing" {
     "You tell Gus about Clem's sermon. Gus can't stand it any more.",
   ]
 }
+
+test "the second day's diary starts empty, but allows for what was heard yesterday" {
+  var talk = Hearsay.new()
+  talk.record(event(:sermon, :sight, [:comic]))
+  for _ in 0..2 { talk.record(event(:sermon, :told(:comic), persons([:gus]))) }
+  talk.pass_night()
+  expect entries(talk).is_empty()
+  talk.record(event(:sermon, :told(:resident(:gus)), [:comic]))
+  talk.record(event(:sermon, :told(:comic), persons([:gus])))
+  expect entries(talk).map(entry => entry.text) == [
+    "Gus tells you about Clem's sermon.",
+    "You tell Gus about Clem's sermon. Gus can't stand it any more.",
+  ]
+}

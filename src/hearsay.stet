@@ -1,5 +1,5 @@
-// Who knows what. There's one record of the day, which only grows, and what a person knows, how
-// often they've heard it and who they got it from are all read from that.
+// Who knows what. There's one record of the comic's whole visit, which only grows, and what a
+// person knows, how often they've heard it and who they got it from are all read from that.
 import ./clock { Minute }
 import ./people { Person }
 import ./stories { Story }
@@ -32,7 +32,11 @@ pub fn Event.teller(self) -> Person? {
 
 pub fn Event.involves(self, person: Person) -> Bool { @audience.has(person) or @teller() == person }
 
-pub type Hearsay { pub readonly events: List<Event> = [] }
+pub type Hearsay {
+  pub readonly events: List<Event> = [],
+  // The position of today's first event. Those before it are yesterday's.
+  pub readonly dawn: Size = 0,
+} where dawn <= events.size
   // Nobody passes on a story that they don't know, and nobody learns one from a joke.
   claim every at in 0..@events.size { can_follow(@events, at, @events[at]) }
 
@@ -90,7 +94,7 @@ pub fn Hearsay.hearings(self, person: Person, story: Story) -> Size {
 pub fn Hearsay.record(edit self, event: Event) {
   proved require can_follow(@events, @events.size, event)
 
-  claim @events == old @events + [event]
+  claim @events == old @events + [event] and @dawn == old @dawn
 
   // Its audience learns the story, nobody else learns anything, and nobody forgets.
   claim every person: Person, story: Story {
@@ -105,6 +109,20 @@ pub fn Hearsay.record(edit self, event: Event) {
   }
 
   @events.push(event)
+}
+
+// Everything so far becomes yesterday's.
+pub fn Hearsay.pass_night(edit self) {
+  claim @events == old @events and @dawn == @events.size
+
+  @dawn = @events.size
+}
+
+pub fn Hearsay.is_yesterday(self, at: Size) -> Bool { at < @dawn }
+
+// This is about the mishap itself, whenever anyone came to hear of it.
+pub fn Hearsay.happened_yesterday(self, story: Story) -> Bool {
+  @events[..@dawn].any(event => event.source is :sight and event.story == story)
 }
 
 // A person, and the position of the event from which they first learned a story.

@@ -28,3 +28,16 @@ test "a trail follows first hearings, even after a story has gone round in a cir
   links = talk.trail(agnes, :swan).map(link => (link.person, link.at))
   expect links == [(agnes, 2), (:comic, 1), (bert, 0)]
 }
+
+test "a night changes no count, and a story is yesterday's if its mishap was" {
+  var talk = Hearsay.new()
+  talk.record(event(:swan, :sight, [bert]))
+  talk.record(event(:swan, :told(bert), [agnes]))
+  expect not talk.happened_yesterday(:swan)
+  talk.pass_night()
+  expect talk.hearings(agnes, :swan) == 1 and talk.knows(bert, :swan)
+  talk.record(event(:wig, :sight, [bert]))
+  talk.record(event(:swan, :told(agnes), [:comic]))
+  expect talk.happened_yesterday(:swan) and not talk.happened_yesterday(:wig)
+  expect talk.is_yesterday(1) and not talk.is_yesterday(2)
+}

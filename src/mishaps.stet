@@ -12,13 +12,23 @@ const longest_walk = 40
 // The comic gets a moment to look around.
 const quiet_minutes = 15
 
-// Everyone has one mishap a day. They're returned in order of time.
+// Everyone has one of their two mishaps on the first day. They're returned in order of time.
 pub fn plan(edit rng: Rng) -> List<Mishap> {
   Resident.all.map(victim => plan_one(edit rng, victim)).sorted_by(mishap => mishap.time)
 }
 
+// Finds a time for each of these stories. They're returned in order of time.
+pub fn schedule(edit rng: Rng, due: [Story]) -> List<Mishap> {
+  due.map(story => schedule_one(edit rng, story)).sorted_by(mishap => mishap.time)
+}
+
 fn plan_one(edit rng: Rng, victim: Resident) -> Mishap {
   story = rng.choice(Story.all.filter(each => each.victim == victim)) else panic("all have stories")
+  schedule_one(edit rng, story)
+}
+
+fn schedule_one(edit rng: Rng, story: Story) -> Mishap {
+  victim = story.victim
   stints =
     List.filled_by(victim.routine.size, at => at).filter(at => victim.routine[at] == story.place)
   stint = rng.choice(stints) else panic("a story's place is in its victim's routine")

@@ -72,7 +72,7 @@ fn draw_people(edit frame: Frame, today: Day) {
     marks.get_or_insert(today.spot_of(resident), "").add(resident.initial())
   }
 
-  for event in today.talk.events {
+  for event in today.talk.events[today.talk.dawn..] {
     if event.teller() is some(teller) and today.now - event.time < chatter_minutes {
       spot = today.position(teller) else continue
       marks[spot].add("\"")
