@@ -5,6 +5,7 @@ import ./clock
 import ./day { Day }
 import ./hall { Seating }
 import ./hearsay { Hearsay }
+import ./people { Person }
 import ./performance { Performance }
 import ./show { Show }
 import ./stories { Story }
@@ -12,13 +13,15 @@ import ./village { Place }
 
 pub type Screen = village | telling | notebook | stage(Performance) | review(Show)
 
-pub type Question = quit | skip_day | short_act | new_day
+pub type Question = quit | skip_day | short_act | stay | new_day
 
 pub data Game {
   number: u64,
   today: Day,
   seating: Seating,
   routine: Act,
+  // This is none on the first day.
+  last_night_points: Int? = none,
   screen: Screen = :village,
   question: Question? = none,
   shows_help: Bool = false,
@@ -32,11 +35,24 @@ pub data Game {
   notice: Text = "",
 }
 
+// The game's number seeds a separate stream for each of these, so that how the first day was played
+// can't change them. The first day itself has stream 0.
+const first_seats_stream = 1
+const second_day_stream = 2
+const second_seats_stream = 3
+
 pub fn Game.new(number: u64) -> Game {
-  var seating = Seating.new(), rng = random.stream(number, 1)
-  seating.shuffle(edit rng)
+  seating = shuffled_seats(number, first_seats_stream)
   Game { number, today: Day.new(number), seating, routine: Act.new() }
 }
+
+fn shuffled_seats(number: u64, stream: Int) -> Seating {
+  var seating = Seating.new(), rng = random.stream(number, stream)
+  seating.shuffle(edit rng)
+  seating
+}
+
+pub fn Game.is_second_day(self) -> Bool { @last_night_points is not none }
 
 pub fn Game.stories(self) -> List<Story> { @today.talk.stories_of(:comic) }
 
@@ -172,4 +188,35 @@ pub fn Game.continue_show(edit self) {
   }
 
   if edit @screen is :stage(live) and not live.advance() { @screen = :review(live.evening) }
+}
+
+pub fn Game.can_stay(self) -> Bool { @screen is :review(_) and not @is_second_day() }
+
+// Starts the second day, in a village that remembers the first.
+pub fn Game.stay(edit self) {
+  require @can_stay()
+
+  claim @number == old @number and @is_second_day()
+  claim @today.now == clock.morning and @routine.jokes.is_empty()
+  claim old @screen is :review(evening) and @wakes_after(evening)
+
+  :review(evening) = @screen else panic("only the paper offers to stay")
+  self = Game {
+    number: @number,
+    today: Day.second(random.stream(@number, second_day_stream), copy evening.talk),
+    seating: shuffled_seats(@number, second_seats_stream),
+    routine: Act.new(),
+    last_night_points: evening.points(),
+  }
+}
+
+// Says that nothing has been gained or lost since that show ended, and that it's all yesterday's.
+spec fn Game.wakes_after(self, evening: Show) -> Bool {
+  @last_night_points == evening.points()
+    and @today.talk.events == evening.talk.events
+    and @today.talk.dawn == evening.talk.events.size
+    and every person: Person, story: Story {
+      @today.talk.knows(person, story) == evening.talk.knows(person, story)
+        and @today.talk.hearings(person, story) == evening.talk.hearings(person, story)
+    }
 }

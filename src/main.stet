@@ -19,6 +19,9 @@ claim never uses hearsay.Hearsay.record except [day.Day.speak, day.Day.befall, s
 // Only a new game starts a new record.
 claim never uses hearsay.Hearsay.new except [game.Game.new]
 
+// A night passes only when the comic stays.
+claim never uses hearsay.Hearsay.pass_night except [game.Game.stay]
+
 // There's one way onto the stage, and one way to perform a joke. A forecast rehearses on a copy,
 // which it throws away.
 claim never uses show.Show.new except [game.Game.go_on_stage, forecast.outlooks]

@@ -50,7 +50,7 @@ fn current_screen(edit state: Game) {
 
   match state.screen {
     :village => {
-      daytime.draw(state.today)
+      daytime.draw(state)
       if state.today.comic is none {
         questions.wait_backstage(edit state)
       } else if state.today.is_over() {
@@ -60,7 +60,7 @@ fn current_screen(edit state: Game) {
       }
     }
     :telling => {
-      daytime.draw(state.today)
+      daytime.draw(state)
       daytime.telling_dialog(edit state)
     }
     :notebook => {
@@ -73,6 +73,7 @@ fn current_screen(edit state: Game) {
     }
     :review(evening) => {
       paper.draw(evening)
+      if state.can_stay() and ui.is_pressed(:char('s')) { state.question = :stay }
       if ui.is_pressed(:char('p')) { state.question = :new_day }
     }
   }
@@ -80,10 +81,22 @@ fn current_screen(edit state: Game) {
 
 fn title_bar(state: Game) {
   ui.row(padding: (1, 0), style: Style { reverse: true }, () => {
-    ui.label("{village.name}, {clock.format(state.today.now)}", style: palette.strong)
+    ui.label(dateline(state), style: palette.strong)
     ui.spacer()
     ui.label(progress(state))
   })
+}
+
+fn dateline(state: Game) -> Text {
+  time = clock.format(state.today.now)
+  if not state.is_second_day() { return "{village.name}, {time}" }
+
+  // A long joke's title leaves no room for both the village and the day.
+  if state.screen is :stage(_) {
+    "{time}, second day"
+  } else {
+    "{village.name}, {time}, second day"
+  }
 }
 
 fn progress(state: Game) -> Text {
@@ -108,6 +121,8 @@ fn key_guide(state: Game) -> Str {
     :notebook if state.setup is not none => "↑↓ choose|Enter use as the punchline|Esc never mind"
     :notebook => "↑↓ choose|Enter start a joke|1-5 drop one|s showtime|Esc close"
     :stage(_) => "Space go on|q quit"
+    :review(_) if state.can_stay() =>
+      "↑↓ scroll|PgUp/PgDn turn the page|s stay another day|p play again|q quit"
     :review(_) => "↑↓ scroll|PgUp/PgDn turn the page|p play again|q quit"
   }
 }

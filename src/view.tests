@@ -711,3 +711,106 @@ test "bursts of keys, clicks and resizes don't panic, and lead to the show only 
     if player.state.screen is :stage(_) | :review(_) { expect player.state.today.comic is none }
   }
 }
+
+// On day 7, the comic sees Gus's handcuffs and Clem's bell, and pairs them backstage.
+fn short_day_notes() -> Player {
+  var player = Player.new(7)
+  for (key, time) in [("6", 9 * 60 + 32), ("2", 10 * 60 + 7)] {
+    _ = player.play(key)
+    while player.state.today.now < time { _ = player.press(" ") }
+    expect player.state.today.now == time
+  }
+
+  expect player.press("{go_backstage}\r{down}\r").contains("1. Gus's handcuffs + Clem's bell")
+  player
+}
+
+// Goes on with a short act, and returns the paper.
+fn Player.perform(edit self) -> Text {
+  _ = @press("sy")
+  while @state.screen is :stage(_) { _ = @press(" ") }
+  @press("")
+}
+
+// It's 9:00am, the morning after that joke was performed.
+fn after_the_short_day() -> Player {
+  var player = short_day_notes()
+  expect player.perform().contains(" 12 points")
+  _ = player.press("sy")
+  player
+}
+
+fn has_row(notes: Str, title: Str, counts: Str) -> Bool {
+  notes.lines().any(line => line.contains(title) and line.contains(counts))
+}
+
+test "the first paper offers to stay, and the second day starts where the first did" {
+  var player = short_day_notes(), newcomer = Player.new(7)
+  page = player.perform()
+  expect page.lines()[23].contains("s stay another day") and page.lines()[23].ends_with("q quit")
+  expect player.press("s").contains("Stay for a second day?")
+  expect player.press("n") == page
+
+  morning = player.press("sy")
+  expect morning.lines()[0].contains("Much Muttering, 9:00am, second day")
+  expect morning.lines()[0].contains(" 2 stories · 0 of 5 jokes")
+  expect player.diary_lines().is_empty()
+  expect morning.contains("Held over!") and not morning.contains("off the bus")
+
+  // Nobody is shown as still talking from yesterday.
+  (today, yesterday) = (morning.lines(), newcomer.press("").lines())
+  for row in 1..=village.height {
+    expect today[row].char_list().first_items(54) == yesterday[row].char_list().first_items(54)
+  }
+}
+
+test "the village wakes with the counts that the show left" {
+  var player = after_the_short_day()
+  notes = player.press("n")
+  expect has_row(notes, "Gus's handcuffs", "2 2 3 2 1 2 2 3 2 2 1 ·")
+  expect has_row(notes, "Clem's bell", "1 · 1 2 · 1 1 1 1 1 1 ·")
+}
+
+test "a joke that was dropped before the show wasn't performed" {
+  var player = short_day_notes()
+  _ = player.press("1")
+  expect player.perform().contains("The comic told no jokes.")
+  notes = player.press("syn")
+  expect has_row(notes, "Gus's handcuffs", "1 1 2 1 · 1 1 2 1 1 0 ·")
+  expect has_row(notes, "Clem's bell", "· · 0 1 · · · · · 0 · ·")
+  expect player.press("\r{down}\r").contains("1. Gus's handcuffs + Clem's bell\n")
+}
+
+// Waits out the day, and returns its mishaps.
+fn Player.mishaps(edit self) -> List<(Text, clock.Minute)> {
+  _ = @press(go_backstage)
+  talk = @state.today.talk
+  sights = talk.events[talk.dawn..].filter(event => event.source is :sight)
+  sights.map(event => ("{event.story.title}", event.time))
+}
+
+test "the second day has the other mishaps, at times and in seats that play can't change" {
+  var busy = after_the_short_day(), idle = Player.new(7)
+  _ = idle.press("{go_backstage}sysy")
+  troubles = busy.mishaps()
+  expect troubles.map(trouble => trouble.0).sorted().join(", ")
+    == "Agnes's cake, Bert's barrel, Clem's sermon, Dot's teeth, Ezra's pocket, Flo's pumpkin, "
+      + "Gus's tart thief, Hattie's lesson, Ivor's wig, June's nap, Kit's bicycle, Len's big catch"
+  expect idle.mishaps() == troubles
+  expect idle.state.seating == busy.state.seating and busy.state.seating != Game.new(7).seating
+}
+
+test "there's no third night, and the next number is a fresh village" {
+  var player = after_the_short_day(), newcomer = Player.new(8)
+  expect player.press(go_backstage).contains("7:00pm, second day")
+  expect player.state.stories() == [:handcuffs, :bell_rope]
+  expect player.press(escape).contains("You are backstage. Enter opens the notebook.")
+  expect player.press("\r").contains("Your act")
+
+  page = player.perform()
+  expect not page.contains("s stay") and player.press("s") == page
+  expect player.press("py") == newcomer.press("")
+  expect player.press(go_backstage) == newcomer.press(go_backstage)
+  expect player.state.today.talk == newcomer.state.today.talk
+  expect player.perform() == newcomer.perform()
+}

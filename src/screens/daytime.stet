@@ -20,6 +20,9 @@ const hunches_shown = 3
 const arrival = "You step off the bus without a single joke. Luckily, this village is an accident "
   + "waiting to happen. When a sign turns red, press its number to hurry there."
 
+const second_morning = "Held over! You wake in a village that remembers everything, last night's "
+  + "jokes included. Luckily, it has learned nothing. Watch for the red signs."
+
 table keys(direction: Direction) -> (Key, Char) {
   :west  => (:left, 'h')
   :east  => (:right, 'l')
@@ -27,7 +30,8 @@ table keys(direction: Direction) -> (Key, Char) {
   :south => (:down, 'j')
 }
 
-pub fn draw(today: Day) {
+pub fn draw(state: Game) {
+  today = state.today
   ui.row(height: :fixed(village.height), gap: 1, () => {
     map.draw(today)
     ui.column(width: :fill, gap: 1, () => {
@@ -36,7 +40,7 @@ pub fn draw(today: Day) {
     })
   })
 
-  diary_lines(today)
+  diary_lines(today, if state.is_second_day() { second_morning } else { arrival })
 }
 
 pub fn handle_keys(edit state: Game) {
@@ -84,10 +88,10 @@ fn company(today: Day) {
   })
 }
 
-fn diary_lines(today: Day) {
+fn diary_lines(today: Day, opening: Str) {
   entries = diary.entries(today.talk)
   ui.separator()
-  if entries.is_empty() { ui.text(arrival) }
+  if entries.is_empty() { ui.text(opening) }
   ui.scroll_list("diary", entries.size, follows_end: true, takes_focus: false, at => {
     entry = entries[at]
     style = match entry.tone {

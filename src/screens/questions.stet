@@ -7,6 +7,7 @@ table wording(question: Question) -> (Str, Str) {
   :quit      => ("Leave the village?", "The game isn't saved.")
   :skip_day  => ("Wait backstage until seven?", "The village will carry on without you.")
   :short_act => ("Go on with a short act?", "There's room for more jokes.")
+  :stay      => ("Stay for a second day?", "The village will remember everything.")
   :new_day   => ("Start another day?", "This review will be thrown away.")
 }
 
@@ -22,6 +23,7 @@ pub fn ask(edit state: Game, question: Question) {
         :quit => ui.quit()
         :skip_day => state.go_backstage()
         :short_act => state.go_on_stage()
+        :stay => state.stay()
         :new_day => state = Game.new(state.number +% 1)
       }
     }
