@@ -15,6 +15,16 @@ test "a joke is a new pair of different stories that the comic knows" {
   expect routine.add(talk, Joke { setup: :wig, punchline: :swan }) fails :repeated
 }
 
+test "last night's pair is refused in either order, but its halves can be used again" {
+  var routine = Act.new(retired: [Joke { setup: :swan, punchline: :wig }])
+  talk = seen_it_all()
+  expect routine.add(talk, Joke { setup: :swan, punchline: :wig }) fails :heard_last_night
+  expect routine.add(talk, Joke { setup: :wig, punchline: :swan }) fails :heard_last_night
+  routine.add(talk, Joke { setup: :swan, punchline: :pig })
+  routine.add(talk, Joke { setup: :pig, punchline: :wig })
+  expect routine.jokes.size == 2
+}
+
 test "a full act has room again once a joke is dropped" {
   var routine = Act.new()
   talk = seen_it_all()

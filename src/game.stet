@@ -200,12 +200,16 @@ pub fn Game.stay(edit self) {
   claim @today.now == clock.morning and @routine.jokes.is_empty()
   claim old @screen is :review(evening) and @wakes_after(evening)
 
+  // The jokes that can't be told again are just those that were performed.
+  claim old @screen is :review(evening)
+    and @routine.retired == evening.receptions.map(reception => reception.joke)
+
   :review(evening) = @screen else panic("only the paper offers to stay")
   self = Game {
     number: @number,
     today: Day.second(random.stream(@number, second_day_stream), copy evening.talk),
     seating: shuffled_seats(@number, second_seats_stream),
-    routine: Act.new(),
+    routine: Act.new(retired: evening.receptions.map(reception => reception.joke)),
     last_night_points: evening.points(),
   }
 }

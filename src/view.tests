@@ -814,3 +814,21 @@ test "there's no third night, and the next number is a fresh village" {
   expect player.state.today.talk == newcomer.state.today.talk
   expect player.perform() == newcomer.perform()
 }
+
+test "last night's joke is refused in either order" {
+  var player = after_the_short_day()
+  setup = each(0, 1)
+  notes = player.press("n{select(setup)}\r{select(1 - setup)}\r")
+  expect notes.contains("They heard that one last night.") and notes.contains("0 of 5 jokes")
+}
+
+test "half of last night's joke can open the show, to groans from those who are sick of it" {
+  var player = after_the_short_day()
+  player.collect(3)
+  expect player.press("{go_backstage}{select(0)}\r{select(2)}\r").contains("1 of 5 jokes")
+  _ = player.perform()
+  :review(evening) = player.state.screen else panic("the review follows the show")
+  for resident in [people.Resident.clem, people.Resident.hattie] {
+    expect evening.receptions[0].of(resident) is :groans(:handcuffs, _)
+  }
+}
