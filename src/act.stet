@@ -16,6 +16,11 @@ pub fn Joke.has(self, story: Story) -> Bool { story == @setup or story == @punch
 // Two incidents with something in common make a better joke.
 pub fn Joke.is_neat(self) -> Bool { @setup.theme == @punchline.theme }
 
+// A callback pairs one of yesterday's mishaps with one of today's.
+pub fn Joke.is_callback(self, talk: Hearsay) -> Bool {
+  talk.happened_yesterday(@setup) != talk.happened_yesterday(@punchline)
+}
+
 pub fn Joke.is_clear_to(self, talk: Hearsay, person: Person) -> Bool {
   talk.knows(person, @setup) and talk.knows(person, @punchline)
 }

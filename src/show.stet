@@ -24,17 +24,23 @@ pub fn Reaction.is_laugh(self) -> Bool {
 pub data Whisper { teller: Resident, listener: Resident, story: Story }
 
 // `reactions` is in the order of `Resident.all`.
-pub data Reception { joke: Joke, reactions: List<Reaction>, whispers: List<Whisper> }
-  where reactions.size == Resident.all.size
+pub data Reception {
+  joke: Joke,
+  is_callback: Bool,
+  reactions: List<Reaction>,
+  whispers: List<Whisper>,
+} where reactions.size == Resident.all.size
 
 pub fn Reception.of(self, resident: Resident) -> Reaction { @reactions[Int(resident)] }
 
-table points_for(reaction: Reaction, is_neat: Bool) -> Int {
-  :laughs_first | true  => 3
-  :laughs_first | false => 2
-  :laughs_late  | _     => 1
-  :puzzled      | _     => 0
-  :groans(_, _) | _     => -2
+table points_for(reaction: Reaction, is_neat: Bool, is_callback: Bool) -> Int {
+  :laughs_first | true  | true  => 4
+  :laughs_first | true  | false => 3
+  :laughs_first | false | true  => 3
+  :laughs_first | false | false => 2
+  :laughs_late  | _     | _     => 1
+  :puzzled      | _     | _     => 0
+  :groans(_, _) | _     | _     => -2
 }
 
 pub fn Reception.points(self) -> Int {
@@ -42,10 +48,11 @@ pub fn Reception.points(self) -> Int {
   claim result
     == @reactions.count(reaction => reaction is :laughs_first)
         * (if @joke.setup.theme == @joke.punchline.theme { 3 } else { 2 })
+      + (if @is_callback { @reactions.count(reaction => reaction is :laughs_first) } else { 0 })
       + @reactions.count(reaction => reaction is :laughs_late)
       - @reactions.count(reaction => reaction is :groans(_, _)) * 2
 
-  @reactions.sum(reaction => points_for(reaction, @joke.is_neat()))
+  @reactions.sum(reaction => points_for(reaction, @joke.is_neat(), @is_callback))
 }
 
 pub type Show {
@@ -100,7 +107,9 @@ pub spec fn Show.is_one_joke_after(self, earlier: Show, joke: Joke) -> Bool {
     and earlier.receptions.is_prefix_of(@receptions)
     and @receptions.size == earlier.receptions.size + 1
     and @endings == earlier.endings + [@talk.events.size]
+    and @talk.dawn == earlier.talk.dawn
     and @latest().joke == joke
+    and @latest().is_callback == spans_both_days(earlier.talk, joke)
     and @latest().has_right_reactions(earlier.talk, @talk)
     and @latest().has_right_whisperers(@seating)
     and @latest().has_needed_whispers(earlier.talk)
@@ -115,6 +124,17 @@ spec fn Show.latest(self) -> Reception {
   require @receptions.size > 0
 
   @receptions[@receptions.size - 1]
+}
+
+// Says that just one of the halves was seen to happen before today.
+spec fn spans_both_days(talk: Hearsay, joke: Joke) -> Bool {
+  was_seen_before_dawn(talk, joke.setup) != was_seen_before_dawn(talk, joke.punchline)
+}
+
+spec fn was_seen_before_dawn(talk: Hearsay, story: Story) -> Bool {
+  any at in 0..talk.dawn {
+    talk.events[at].source is :sight and talk.events[at].story == story
+  }
 }
 
 // In these rules, `before` and `after` are the record as this one joke begins and ends.
@@ -208,8 +228,8 @@ spec fn leaves_comic_alone(before: Hearsay, after: Hearsay) -> Bool {
 fn deliver(edit talk: Hearsay, seating: Seating, joke: Joke) -> Reception {
   require joke.setup != joke.punchline
 
-  claim result.joke == joke
-  claim (old talk).events.is_prefix_of(talk.events)
+  claim result.joke == joke and result.is_callback == spans_both_days(old talk, joke)
+  claim (old talk).events.is_prefix_of(talk.events) and talk.dawn == (old talk).dawn
   claim result.has_right_reactions(old talk, talk)
   claim result.has_right_whisperers(seating)
   claim result.has_needed_whispers(old talk)
@@ -219,11 +239,12 @@ fn deliver(edit talk: Hearsay, seating: Seating, joke: Joke) -> Reception {
   claim result.is_one_hearing(old talk, talk)
   claim leaves_comic_alone(old talk, talk)
 
+  is_callback = joke.is_callback(talk)
   at_first = first_reactions(talk, joke)
   allude_to(edit talk, joke.setup)
   allude_to(edit talk, joke.punchline)
   whispers = whisper_around(edit talk, joke, whispering_pairs(seating, at_first))
-  Reception { joke, reactions: final_reactions(talk, joke, at_first), whispers }
+  Reception { joke, is_callback, reactions: final_reactions(talk, joke, at_first), whispers }
 }
 
 fn first_reactions(talk: Hearsay, joke: Joke) -> List<Reaction> {

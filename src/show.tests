@@ -90,3 +90,35 @@ test "a whisper during a later joke doesn't rescue an earlier one" {
   expect evening.receptions[0].joke.is_clear_to(evening.talk, :resident(:agnes))
   expect evening.receptions.map(reception => reception.of(:agnes)) == [:puzzled, :laughs_late]
 }
+
+// It's the second night of day 7. The front row and Ezra know everything, and Len is sick of it
+// all. Flo and Gus lack only the setup. The comic first heard of the tuba today.
+fn second_night_points(setup: Story, punchline: Story) -> Int {
+  front = persons([:agnes, :bert, :clem, :dot, :ezra])
+  var talk = Hearsay.new()
+  for story in [Story.bell_rope, Story.tuba] { talk.record(event(story, :sight, front)) }
+  talk.pass_night()
+  for story in [Story.organ, Story.wedding_cake, Story.teeth] {
+    talk.record(event(story, :sight, front))
+  }
+
+  agnes = Person.resident(:agnes)
+  talk.record(event(:tuba, :told(agnes), [:comic]))
+  talk.record(event(punchline, :told(agnes), persons([:flo, :gus])))
+  for _ in 0..3 { talk.record(event(setup, :told(agnes), persons([:len]))) }
+
+  var evening = Show.new(talk, Seating.new())
+  evening.perform(Joke { setup, punchline })
+  expect evening.who(:laughs_first).size == 5 and evening.who(:laughs_late).size == 2
+  expect evening.who(:groans(setup, 3)) == [:len]
+  evening.points()
+}
+
+test second_night_points {
+  :bell_rope, :organ        => 20
+  :organ, :bell_rope        => 20
+  :wedding_cake, :bell_rope => 15
+  :wedding_cake, :teeth     => 15
+  :bell_rope, :tuba         => 10
+  :wedding_cake, :organ     => 10
+}

@@ -832,3 +832,23 @@ test "half of last night's joke can open the show, to groans from those who are 
     expect evening.receptions[0].of(resident) is :groans(:handcuffs, _)
   }
 }
+
+test "the act and the paper mark the callbacks, and no other jokes" {
+  var player = after_the_short_day()
+  player.collect(4)
+
+  // The third is one of yesterday's mishaps, which the comic only overheard today.
+  expect player.state.stories().map(story => player.state.today.talk.happened_yesterday(story))
+    == [true, true, true, false]
+  _ = player.press(go_backstage)
+  for (setup, punchline) in [(0, 3), (1, 2), (3, 2)] {
+    _ = player.press("{select(setup)}\r{select(punchline)}\r")
+  }
+
+  notes = player.press("")
+  player.session.resize((80, 500))
+  for screen in [notes, player.perform()] {
+    jokes = screen.lines().filter(line => line.contains(" + ") and line[1] == '.')
+    expect jokes.map(line => line.contains("(callback)")) == [true, false, true]
+  }
+}

@@ -123,7 +123,8 @@ fn running_order(state: Game) {
   ui.label("Your act", style: palette.heading)
   for at, joke in state.routine.jokes {
     bonus = if joke.is_neat() { " (shared theme: {joke.setup.theme.name})" } else { "" }
-    ui.label("{at + 1}. {joke.title()}{bonus}")
+    callback = if joke.is_callback(state.today.talk) { " (callback)" } else { "" }
+    ui.label("{at + 1}. {joke.title()}{bonus}{callback}")
   }
 
   if state.routine.jokes.size < act.max_jokes {

@@ -20,7 +20,8 @@ pub fn draw(evening: Show) {
     if evening.receptions.is_empty() { ui.text("The comic told no jokes. The raffle began early.") }
     for at, reception in evening.receptions {
       points = reception.points().with_noun("point", "points")
-      ui.label("{at + 1}. {reception.joke.title()} ({points})", style: palette.heading)
+      callback = if reception.is_callback { " (callback)" } else { "" }
+      ui.label("{at + 1}. {reception.joke.title()} ({points}){callback}", style: palette.heading)
       mentions = review.mentions(evening, at)
       for mention in mentions.filter(each => not each.origins.is_empty()) { paragraph(mention) }
       unamused = mentions.filter(each => each.origins.is_empty()).map(each => each.summary)
