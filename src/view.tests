@@ -1,8 +1,10 @@
 import colors { ColorSupport }
 import random
 import extra/tui { Color, Frame }
+import ./day
 import ./diary
 import ./fixtures
+import ./gossip
 import ./hall { Seating }
 import ./hearsay { Hearsay }
 import ./patter
@@ -10,6 +12,7 @@ import ./people
 import ./performance
 import ./review
 import ./show { Show }
+import ./stories
 import ./screens/map
 
 const up = "\x1b[A"
@@ -291,7 +294,7 @@ fn jokes_on(screen: Str) -> List<Text> {
 }
 
 // Returns the keys that move to this row of the notebook.
-fn select(row: Size) -> Text { up.repeat(11) + down.repeat(row) }
+fn select(row: Size) -> Text { up.repeat(23) + down.repeat(row) }
 
 test "a full act is performed in the seats and the order that the notebook showed" {
   var player = Player.new(u64(each(1..4)))
@@ -767,8 +770,8 @@ test "the first paper offers to stay, and the second day starts where the first 
 test "the village wakes with the counts that the show left" {
   var player = after_the_short_day()
   notes = player.press("n")
-  expect has_row(notes, "Gus's handcuffs", "2 2 3 2 1 2 2 3 2 2 1 ·")
-  expect has_row(notes, "Clem's bell", "1 · 1 2 · 1 1 1 1 1 1 ·")
+  expect has_row(notes, "*Gus's handcuffs", "2 2 3 2 1 2 2 3 2 2 1 ·")
+  expect has_row(notes, "*Clem's bell", "1 · 1 2 · 1 1 1 1 1 1 ·")
 }
 
 test "a joke that was dropped before the show wasn't performed" {
@@ -851,4 +854,121 @@ test "the act and the paper mark the callbacks, and no other jokes" {
     jokes = screen.lines().filter(line => line.contains(" + ") and line[1] == '.')
     expect jokes.map(line => line.contains("(callback)")) == [true, false, true]
   }
+}
+
+// Asks for news, or else goes toward the nearest resident who has some.
+fn Player.chase_news(edit self) {
+  edit today = @state.today
+  today.ask() catch _ {
+    here = today.comic else panic("the comic is in the village")
+    sources = people.Resident.all.filter(one => gossip.answer(today.talk, one) is not none)
+    spots = sources.map(one => today.spot_of(one))
+    if spots.is_empty() { return today.wait(1) }
+    next = village.route(here, spot => spots.has(spot))[0]
+    today.walk(
+      village.Direction.all.first_where(way => here.moved(way) == next) else panic("no way")
+    )
+  }
+}
+
+// It's late on the second day, and the comic has company, and time to tell two stories.
+fn with_all_24_stories() -> Player {
+  var player = Player.new(7)
+  while not player.state.today.is_over() { player.chase_news() }
+  _ = player.press("\rsysy")
+  while player.state.stories().size < 24 {
+    expect not player.state.today.is_over()
+    player.chase_news()
+  }
+
+  player
+}
+
+// Returns a story's title as both lists should show it on the second day of day 7.
+fn listed_title(story: stories.Story) -> Text {
+  var first_day = day.Day.new(7)
+  first_day.go_backstage()
+  is_yesterdays = first_day.talk.events.any(event => event.story == story)
+  "{if is_yesterdays { "*" } else { " " }}{story.title}"
+}
+
+// Returns the row that the screen highlights, which has this title.
+fn Player.chosen_row(edit self, title: Str) -> Text {
+  frame = @render()
+  expect ui.highlighted_text(frame).contains(title.trim())
+  frame.text().lines().first_where(line => line.contains(title)) else panic("it's highlighted")
+}
+
+// Returns what this line has below that heading.
+fn cell_under(headings: Str, heading: Str, line: Str, width: Size) -> Text {
+  left = headings.cut_text(heading).0.char_count()
+  line.char_list()[left..left + width].map(c => "{c}").join("")
+}
+
+test "each of 24 stories can be read in the notebook, with the headings and the act in view" {
+  var player = with_all_24_stories()
+  _ = player.press("n")
+  for setup in 1..=5 { _ = player.press("{select(setup)}\r{select(23)}\r") }
+  act_lines = jokes_on(player.press(select(0)))
+  expect act_lines.size == 5
+
+  talk = player.state.today.talk
+  for story in player.state.stories() {
+    notes = player.press("")
+    counts = people.everyone[..12].map(person => {
+      if talk.knows(person, story) { "{talk.hearings(person, story)}" } else { "·" }
+    })
+
+    row = player.chosen_row(listed_title(story))
+    expect cell_under(notes.lines()[1], "A B C D E F G H I J K L", row, 23) == counts.join(" ")
+    expect notes.contains(stories.account(story)) and notes.contains("* is yesterday's.")
+    expect jokes_on(notes) == act_lines
+    _ = player.press(down)
+  }
+}
+
+test "each of 24 stories can be chosen to tell, with the headings in view" {
+  var player = with_all_24_stories()
+  expect player.state.today.company() == [:clem]
+  _ = player.press("t")
+  talk = player.state.today.talk
+  for story in player.state.stories() {
+    dialog = player.press("")
+    headings =
+      dialog.lines().first_where(line => line.contains("Too much for")) else panic("hidden")
+    heading = if not talk.knows(:resident(:clem), story) {
+      "New to"
+    } else if talk.hearings(:resident(:clem), story) < 2 {
+      "Old news to"
+    } else {
+      "Too much for"
+    }
+
+    expect cell_under(headings, heading, player.chosen_row(listed_title(story)), 1) == "C"
+    expect dialog.contains("* is yesterday's.")
+    _ = player.press(down)
+  }
+}
+
+test "the first and the last of 24 stories can each be told, and can be paired" {
+  var player = with_all_24_stories()
+  known = player.state.stories()
+  row = each(0, 23)
+  _ = player.press("t{select(row)}\r")
+  telling = "5:18pm You tell Clem about {known[row].title}."
+  expect player.diary_lines().any(line => line.starts_with(telling))
+  notes = player.press("n{select(row)}\r{select(23 - row)}\r")
+  expect notes.contains("1. {known[row].title} + {known[23 - row].title}")
+}
+
+test "the top line has room for the longest joke on the second night" {
+  var player = with_all_24_stories()
+  known = player.state.stories()
+  _ = player.press(go_backstage)
+  for story in known.sorted_by(each => each.title.size).last_items(2) {
+    _ = player.press("{select(known.find(story) else panic("it's known"))}\r")
+  }
+
+  top = player.press("sy").lines()[0]
+  expect top.starts_with(" 7:00pm, second day ") and top.ends_with("thief · joke 1 of 1")
 }

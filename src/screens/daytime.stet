@@ -11,11 +11,15 @@ import /src/show
 import /src/stories { Story }
 import /src/village { Direction, Place }
 import ./map
+import ./notebook
 import ./palette
 
 const pace_time = 45ms
 const waiting_minutes = 5
 const hunches_shown = 3
+
+// Beyond this, the list of stories to tell scrolls under its headings.
+const stories_shown = 12
 
 const arrival = "You step off the bus without a single joke. Luckily, this village is an accident "
   + "waiting to happen. When a sign turns red, press its number to hurry there."
@@ -122,10 +126,11 @@ pub fn telling_dialog(edit state: Game) {
       telling_columns,
       known.size,
       state.cursor,
-      height: :fixed(known.size + 1),
-      (row, column) => telling_cell(state.today, known[row], column),
+      height: :fixed(min(known.size, stories_shown) + 1),
+      (row, column) => telling_cell(state, known[row], column),
     )
 
+    if state.is_second_day() { ui.label(notebook.age_legend, style: palette.muted) }
     if ui.is_pressed(:enter) { state.tell_selected() }
     if ui.is_pressed(:escape) { state.screen = :village }
   })
@@ -144,7 +149,12 @@ fn effect(today: Day, story: Story, listener: Resident) -> Effect {
   if hearings < show.too_often { :repeats } else { :wearies }
 }
 
-fn telling_cell(today: Day, story: Story, column: Size) {
+fn telling_cell(state: Game, story: Story, column: Size) {
+  today = state.today
+  if column == 0 and state.is_second_day() {
+    return ui.label(notebook.marked_title(today.talk, story))
+  }
+
   if column == 0 { return ui.label(story.title) }
   shown = Effect.all[column - 1]
   listeners = today.company().filter(listener => effect(today, story, listener) == shown)

@@ -27,10 +27,7 @@ pub fn draw(edit state: Game) {
     ui.column(width: :fill, () => seating_plan(state))
   })
 
-  ui.label(
-    "A number counts hearings. 0 only saw it, · doesn't know it, {show.too_often}+ is sick of it.",
-    style: palette.muted,
-  )
+  ui.label(legend(state), style: palette.muted)
   ui.label(
     if state.selected() is some(story) { stories.account(story) } else { "No stories yet." },
     style: palette.notable,
@@ -48,10 +45,26 @@ pub fn handle_keys(edit state: Game) {
   }
 }
 
+fn legend(state: Game) -> Text {
+  counts = "0 only saw it, · doesn't know it, {show.too_often}+ is sick of it."
+  if state.is_second_day() {
+    "Hearings: {counts} {age_legend}"
+  } else {
+    "A number counts hearings. {counts}"
+  }
+}
+
+pub const age_legend = "* is yesterday's."
+
+// The mark is a character and not a style, so that it shows without color.
+pub fn marked_title(talk: Hearsay, story: Story) -> Text {
+  "{if talk.happened_yesterday(story) { "*" } else { " " }}{story.title}"
+}
+
 fn story_row(state: Game, story: Story) {
   mark = if state.setup == story { "▸" } else { " " }
   var runs: List<Run> = [
-    Run { text: "{mark} {story.title.pad_end(title_width - 2)}" },
+    Run { text: "{mark}{marked_title(state.today.talk, story).pad_end(title_width - 1)}" },
     Run {
       text: story.theme.name.pad_end(theme_width),
       style: if state.setup?.theme == story.theme { palette.notable } else { palette.muted },
