@@ -101,23 +101,27 @@ fn mention(talk: Hearsay, reception: Reception, resident: Resident) -> Mention {
 pub fn origin(talk: Hearsay, person: Person, story: Story) -> Origin {
   proved require talk.knows(person, story)
 
-  // The account has every link of this person's trail for this story, in order.
+  // The account has every link of this person's trail for this story, in order, each with its day.
   claim result.story == story
   claim result.account
-    == talk.trail(person, story).map(link => describe(talk.events[link.at])).join(", who ")
+    == talk.trail(person, story)
+      .map(link => describe(talk.events[link.at], link.at < talk.dawn))
+      .join(", who ")
 
-  steps = talk.trail(person, story).map(link => describe(talk.events[link.at]))
+  steps = talk.trail(person, story)
+    .map(link => describe(talk.events[link.at], talk.is_yesterday(link.at)))
   Origin { story, account: steps.join(", who ") }
 }
 
-fn describe(event: Event) -> Text {
+fn describe(event: Event, is_yesterday: Bool) -> Text {
   proved require event.source is not :joke
 
-  occasion = "{event.spot.whereabouts()} ({clock.format(event.time)})"
+  (day, night) = if is_yesterday { (" yesterday", " last night") } else { ("", "") }
+  occasion = "{event.spot.whereabouts()} ({clock.format(event.time)}{day})"
   match event.source {
     :sight => "saw it {occasion}"
     :told(teller) => "heard it {occasion} from {teller.label()}"
-    :whispered(teller) => "got it in a whisper from {teller.label()}"
+    :whispered(teller) => "got it in a whisper{night} from {teller.label()}"
     :joke => panic("nobody learns a story from a joke")
   }
 }

@@ -30,6 +30,18 @@ test "the review traces both halves for each laugher, and counts a groaner's hea
   expect report[2].origins.is_empty() and report[3].origins.is_empty()
 }
 
+test "the second paper gives each step its own day" {
+  var talk = Hearsay.new()
+  talk.record(event(:swan, :sight, persons([:agnes])))
+  talk.record(event(:swan, :whispered(:resident(:agnes)), persons([:bert])))
+  talk.pass_night()
+  talk.record(event(:swan, :told(:resident(:bert)), persons([:clem])))
+  talk.record(event(:swan, :whispered(:resident(:clem)), persons([:dot])))
+  expect origin(talk, :resident(:dot), :swan).account
+    == "got it in a whisper from Clem, who heard it at the pond (12:00pm) from Bert, "
+      + "who got it in a whisper last night from Agnes, who saw it at the pond (12:00pm yesterday)"
+}
+
 test "a story that's told among the crops was heard at the farm" {
   var talk = Hearsay.new()
   talk.record(event(:pig, :sight, [:comic]))

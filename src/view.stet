@@ -72,7 +72,7 @@ fn current_screen(edit state: Game) {
       if is_continued() { state.continue_show() }
     }
     :review(evening) => {
-      paper.draw(evening)
+      paper.draw(evening, state.last_night_points)
       if state.can_stay() and ui.is_pressed(:char('s')) { state.question = :stay }
       if ui.is_pressed(:char('p')) { state.question = :new_day }
     }

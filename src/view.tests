@@ -972,3 +972,38 @@ test "the top line has room for the longest joke on the second night" {
   top = player.press("sy").lines()[0]
   expect top.starts_with(" 7:00pm, second day ") and top.ends_with("thief · joke 1 of 1")
 }
+
+test "the second paper's stars are for that night alone, and it gives the total" {
+  var player = after_the_short_day()
+  _ = player.press(go_backstage)
+  page = player.perform()
+  expect page.contains("☆☆☆☆☆  0 points tonight · 12 last night · 12 in all")
+  expect page.contains("YOU DIDN'T HAVE TO BE THERE")
+}
+
+const how_agnes_got_the_bell = "got it in a whisper last night from Dot, "
+  + "who heard it at the post office (12:03pm yesterday) from June, "
+  + "who saw it at the church (10:05am yesterday)"
+
+test "the second paper traces a laugh through last night's whisper" {
+  var player = after_the_short_day()
+  _ = player.play("6aa")
+  notes = player.press("{go_backstage}{select(1)}\r{select(4)}\r")
+  expect notes.contains("1. Clem's bell + Bert's swan")
+  player.session.resize((80, 500))
+  page = player.perform().words().list().join(" ")
+  expect page.contains("Agnes laughed at once. Clem's bell {how_agnes_got_the_bell} Bert's swan ")
+
+  :review(evening) = player.state.screen else panic("the review follows the show")
+  points = evening.points()
+  expect page.contains(" {points} points tonight · 12 last night · {points + 12} in all")
+}
+
+test "an account stays the same, however often the story is heard on the second day" {
+  var player = after_the_short_day()
+  _ = player.play("1")
+  _ = player.press("t{select(1)}\r".repeat(3))
+  talk = player.state.today.talk
+  expect talk.hearings(:resident(:agnes), :bell_rope) >= 4
+  expect review.origin(talk, :resident(:agnes), :bell_rope).account == how_agnes_got_the_bell
+}

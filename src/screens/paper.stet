@@ -5,13 +5,13 @@ import /src/show { Show }
 import /src/village
 import ./palette
 
-pub fn draw(evening: Show) {
+pub fn draw(evening: Show, last_night_points: Int?) {
   stars = review.stars(evening.points())
   rating = "★".repeat(stars) + "☆".repeat(5 - stars)
   ui.label("~ The {village.name} Bugle ~", style: palette.muted, align: :center)
   ui.label(review.headline(stars), style: palette.strong, align: :center)
   ui.label(
-    "{rating}  {evening.points().with_noun("point", "points")}",
+    "{rating}  {score(evening.points(), last_night_points)}",
     style: palette.notable,
     align: :center,
   )
@@ -29,6 +29,12 @@ pub fn draw(evening: Show) {
       ui.label("")
     }
   })
+}
+
+fn score(points: Int, last_night_points: Int?) -> Text {
+  tonight = points.with_noun("point", "points")
+  earlier = last_night_points else return tonight
+  "{tonight} tonight · {earlier} last night · {points + earlier} in all"
 }
 
 fn paragraph(mention: Mention) {
