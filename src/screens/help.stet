@@ -6,7 +6,7 @@ import /src/village
 import ./palette
 
 pub fn draw() {
-  ui.column(gap: 1, padding: (3, 1), () => {
+  ui.column(gap: 1, padding: (3, 0), () => {
     ui.label("Y O U   H A D   T O   B E   T H E R E", style: palette.notable, align: :center)
     ui.text(
       "You (@) are a traveling comic, booked for seven tonight in {village.name}, where "
@@ -32,6 +32,12 @@ pub fn draw() {
       "Those who know both halves laugh first: 2 points each, or 3 if the halves share a "
         + "theme. They whisper one half to each puzzled neighbor, and a late laugh is 1 point. "
         + "Anyone who is sick of either half groans, which costs you 2.",
+    )
+    advice(
+      "Stay",
+      "After one show you can stay (s) for a second day. Nobody forgets, so last night's jokes "
+        + "are out. A callback pairs a mishap from each day, and each first laugh at it earns 1 "
+        + "point more.",
     )
   })
 }
