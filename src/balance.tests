@@ -115,7 +115,8 @@ test "after a whole day, the review traces every laugh to an eyewitness" {
   today = spend_day(seed, each(Style.all))
   evening = best_show(seed, today)
   jokes = evening.receptions.map(reception => reception.joke)
-  model.expect_show(evening, today.talk, evening.seating, jokes)
+  var minds = model.Minds.new()
+  minds.expect_show(evening, today.talk, evening.seating, jokes)
   for at, reception in evening.receptions {
     for mention in review.mentions(evening, at) {
       traced = mention.origins.count(origin => origin.account.count("saw it") == 1)

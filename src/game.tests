@@ -38,20 +38,47 @@ fn Game.select_any(edit self, edit rng: random.Rng) -> Bool {
   known > 0
 }
 
+// Plays through to the paper at random, and expects the plain version to agree with it.
+fn Game.play_day(edit self, edit rng: random.Rng, edit minds: model.Minds) {
+  while not @today.is_over() { @wander(edit rng) }
+  @go_backstage()
+  for _ in 0..rng.below(30) {
+    if @select_any(edit rng) { @pick_selected() }
+  }
+
+  notes = copy self
+  @go_on_stage()
+  while @screen is :stage(_) { @continue_show() }
+  :review(evening) = @screen else panic("the review follows the show")
+  minds.expect_show(evening, notes.today.talk, notes.seating, notes.routine.jokes)
+}
+
+fn Game.mishaps(self) -> List<(Story, clock.Minute)> {
+  @today.talk.events.filter(event => event.source is :sight).map(event => (event.story, event.time))
+}
+
 test "a whole game, played at random, agrees with the plain version of the rules" (
   number: u64,
   whims: u64,
 ) {
-  var state = Game.new(number), rng = random.new(whims)
-  while not state.today.is_over() { state.wander(edit rng) }
-  state.go_backstage()
-  for _ in 0..rng.below(30) {
-    if state.select_any(edit rng) { state.pick_selected() }
+  set_time_limit(120s)
+  var state = Game.new(number), rng = random.new(whims), minds = model.Minds.new()
+  state.play_day(edit rng, edit minds)
+  performed = copy state.routine.jokes
+  state.stay()
+  expect state.cursor == 0 and state.setup is none
+  minds.expect_morning(state.today.talk)
+  state.play_day(edit rng, edit minds)
+  for joke in state.routine.jokes {
+    expect not performed.any(other => other.has(joke.setup) and other.has(joke.punchline))
   }
 
-  notes = copy state
-  state.go_on_stage()
-  while state.screen is :stage(_) { state.continue_show() }
-  :review(evening) = state.screen else panic("the review follows the show")
-  model.expect_show(evening, notes.today.talk, notes.seating, notes.routine.jokes)
+  // Each mishap has happened once. The times and the seats are those of a comic who did nothing.
+  expect Story.all.all(story => state.mishaps().count(mishap => mishap.0 == story) == 1)
+  var idle = Game.new(number)
+  idle.go_backstage()
+  idle.go_on_stage()
+  idle.stay()
+  idle.go_backstage()
+  expect idle.mishaps() == state.mishaps() and idle.seating == state.seating
 }

@@ -9,9 +9,17 @@ import ./review { Mention, Origin }
 import ./show { Show }
 import ./stories { Story }
 
-data Memory { account: Text, hearings: Size = 0 }
+// `tomorrow` is the account as it will read after a night's sleep.
+data Memory { account: Text, tomorrow: Text, hearings: Size = 0 }
 
-type Minds { memories: Map<(Person, Story), Memory> = Map() }
+pub type Minds {
+  memories: Map<(Person, Story), Memory> = Map(),
+  todays_mishaps: List<Story> = [],
+  // How many of the record's events they have lived through.
+  events_lived: Size = 0,
+}
+
+pub fn Minds.new() -> Minds { Minds {} }
 
 fn Minds.knows(self, resident: Resident, story: Story) -> Bool {
   @memories.has((Person.resident(resident), story))
@@ -21,27 +29,46 @@ fn Minds.hearings(self, person: Person, story: Story) -> Size {
   @memories.get((person, story))?.hearings else 0
 }
 
-// This panics if they don't know the story, so they can't pass it on.
 fn Minds.account(self, person: Person, story: Story) -> Text { @memories[(person, story)].account }
 
+// Returns the memory of someone who first hears the story from this teller. This panics if the
+// teller doesn't know it.
+fn Minds.pass_on(self, teller: Person, story: Story, how: Str, how_tomorrow: Str) -> Memory {
+  source = @memories[(teller, story)]
+  Memory {
+    account: "{how} from {teller.label()}, who {source.account}",
+    tomorrow: "{how_tomorrow} from {teller.label()}, who {source.tomorrow}",
+  }
+}
+
 fn Minds.live_through(edit self, event: Event) {
-  occasion = "{event.spot.whereabouts()} ({clock.format(event.time)})"
-  (account, hearings) = match event.source {
-    :sight => ("saw it {occasion}", 0)
+  occasion = "{event.spot.whereabouts()} ({clock.format(event.time)}"
+  (memory, hearings) = match event.source {
+    :sight =>
+      (Memory { account: "saw it {occasion})", tomorrow: "saw it {occasion} yesterday)" }, 0)
     :told(teller) =>
-      ("heard it {occasion} from {teller.label()}, who {@account(teller, event.story)}", 1)
+      (@pass_on(teller, event.story, "heard it {occasion})", "heard it {occasion} yesterday)"), 1)
     :whispered(_) | :joke => panic("the show hasn't started")
   }
 
+  if event.source is :sight { @todays_mishaps.push(event.story) }
   for person in event.audience {
-    @memories.get_or_insert((person, event.story), Memory { account }).hearings += hearings
+    @memories.get_or_insert((person, event.story), memory).hearings += hearings
   }
 }
 
 fn Minds.whisper(edit self, teller: Resident, listener: Resident, halves: [Story]) {
   story = halves.first_where(half => not @knows(listener, half)) else return
-  account = "got it in a whisper from {teller.label}, who {@account(:resident(teller), story)}"
-  @memories[(Person.resident(listener), story)] = Memory { account, hearings: 1 }
+  memory =
+    @pass_on(:resident(teller), story, "got it in a whisper", "got it in a whisper last night")
+  @memories[(Person.resident(listener), story)] = Memory { ..memory, hearings: 1 }
+}
+
+// Expects the morning's record to have just the stories and the counts that they went to bed with.
+pub fn Minds.expect_morning(edit self, talk: Hearsay) {
+  for _, edit memory in @memories { memory.account = memory.tomorrow }
+  @todays_mishaps.clear()
+  @expect_same_as(talk)
 }
 
 fn neighbors(seating: Seating, resident: Resident) -> List<Resident> {
@@ -99,16 +126,36 @@ fn Minds.expect_same_as(self, talk: Hearsay) {
   }
 }
 
-// Expects every line of the review, and every count, to be right for these jokes after that day.
-pub fn expect_show(evening: Show, daytime: Hearsay, seating: Seating, jokes: [Joke]) {
-  var minds = Minds {}
-  for event in daytime.events { minds.live_through(event) }
-  minds.expect_same_as(daytime)
+fn Minds.score(self, joke: Joke, mentions: [Mention]) -> Int {
+  var first_laugh = 2
+  if joke.setup.theme == joke.punchline.theme { first_laugh += 1 }
+  if @todays_mishaps.count(story => joke.has(story)) == 1 { first_laugh += 1 }
+  first_laugh * mentions.count(each => each.summary.contains("laughed at once"))
+    + mentions.count(each => each.summary.contains("once it was explained"))
+    - 2 * mentions.count(each => each.summary.contains("groaned"))
+}
+
+// Expects every line of the review, every count and the score to be right for these jokes after
+// that day.
+pub fn Minds.expect_show(
+  edit self,
+  evening: Show,
+  daytime: Hearsay,
+  seating: Seating,
+  jokes: [Joke],
+) {
+  for event in daytime.events[@events_lived..] { @live_through(event) }
+  @expect_same_as(daytime)
 
   expect evening.receptions.size == jokes.size
+  var points = 0
   for at, joke in jokes {
-    expect review.mentions(evening, at) == minds.hear_joke(seating, joke)
+    mentions = @hear_joke(seating, joke)
+    expect review.mentions(evening, at) == mentions
+    points += @score(joke, mentions)
   }
 
-  minds.expect_same_as(evening.talk)
+  expect evening.points() == points
+  @expect_same_as(evening.talk)
+  @events_lived = evening.talk.events.size
 }

@@ -389,10 +389,11 @@ fn Player.ask_around(edit self, count: Size) {
   }
 }
 
-// Returns the keys that pick one of the first five stories as a setup, and move to another.
-fn draft_any(edit rng: random.Rng) -> Text {
-  setup = rng.below(5)
-  "{select(setup)}\r{select((setup + 1 + rng.below(4)) % 5)}"
+// Returns the keys that pick any story as a setup, and move to another.
+fn Player.draft_any(self, edit rng: random.Rng) -> Text {
+  known = @state.stories().size
+  setup = rng.below(known)
+  "{select(setup)}\r{select((setup + 1 + rng.below(known - 1)) % known)}"
 }
 
 test "wherever a joke comes in the act, it lands as the notebook foretold" (
@@ -402,21 +403,44 @@ test "wherever a joke comes in the act, it lands as the notebook foretold" (
   set_time_limit(120s)
   var player = Player.new(number), rng = random.new(whims)
   player.ask_around(5)
-  _ = player.press(if player.state.today.is_over() { "\r" } else { go_backstage })
-  while player.state.routine.jokes.size < 5 { _ = player.press("{draft_any(edit rng)}\r") }
+  player.write_any_act(edit rng)
+  player.expect_exact_forecast(edit rng)
+}
+
+test "the forecast is exact on the second night too" (number: u64, whims: u64) {
+  set_time_limit(120s)
+  var player = Player.new(number), rng = random.new(whims)
+  player.ask_around(5)
+  player.write_any_act(edit rng)
+  _ = player.press("s")
+  while player.state.screen is :stage(_) { player.state.continue_show() }
+  _ = player.press("sy")
+  while not player.state.today.is_over() { player.chase_news() }
+  expect player.state.is_second_day()
+  player.write_any_act(edit rng)
+  player.expect_exact_forecast(edit rng)
+}
+
+fn Player.write_any_act(edit self, edit rng: random.Rng) {
+  _ = @press(if @state.today.is_over() { "\r" } else { go_backstage })
+  while @state.routine.jokes.size < 5 { _ = @press("{@draft_any(edit rng)}\r") }
+}
+
+// Drops some of a full act, and writes one more joke.
+fn Player.expect_exact_forecast(edit self, edit rng: random.Rng) {
   at = rng.below(5)
-  for size in reverse at..5 { _ = player.press("{1 + rng.below(size + 1)}") }
+  for size in reverse at..5 { _ = @press("{1 + rng.below(size + 1)}") }
   var notes = ""
-  while player.state.routine.jokes.size == at {
-    notes = player.press(draft_any(edit rng))
-    _ = player.press("\r")
+  while @state.routine.jokes.size == at {
+    notes = @press(@draft_any(edit rng))
+    _ = @press("\r")
   }
 
-  _ = player.press("sy")
-  while player.state.screen is :stage(live) and live.at < at { _ = player.press(" ") }
-  :stage(before) = copy player.state.screen else panic("the joke is about to be told")
-  _ = player.press(" ")
-  :stage(after) = player.state.screen else panic("the joke has just been told")
+  _ = @press("sy")
+  while @state.screen is :stage(live) and live.at < at { _ = @press(" ") }
+  :stage(before) = copy @state.screen else panic("the joke is about to be told")
+  _ = @press(" ")
+  :stage(after) = @state.screen else panic("the joke has just been told")
 
   foretold = words_on(notes, 2, 12, ["laughs", "groans", "half", "blank"])
   for resident in people.Resident.all {

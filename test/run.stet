@@ -18,6 +18,11 @@ const playthrough: List<(Text, Text)> = [
   ("", " 1 story"),
   ("n", "Nobody."),
   ("\rsy", "The Much Muttering Bugle"),
+  ("sy", "9:00am, second day"),
+  ("n", "*Gus's handcuffs"),
+  ("sy", "7:00pm, second day"),
+  ("n", "You are backstage."),
+  ("\rsy", "0 points tonight · 0 last night · 0 in all"),
 ]
 
 // Plays the program's output on `screen`, which is a terminal emulator, until that shows `text`.
