@@ -54,6 +54,9 @@ pub type Day {
 
 pub fn Day.new(seed: u64) -> Day {
   claim result.talk.events.is_empty()
+  claim every victim: Resident {
+    result.planned.count(mishap => mishap.story.victim == victim and mishap.time > result.now) == 1
+  }
 
   var rng = random.new(seed)
   planned = mishaps.plan(edit rng)
@@ -64,11 +67,22 @@ pub fn Day.new(seed: u64) -> Day {
 pub fn Day.second(take rng: Rng, take talk: Hearsay) -> Day {
   claim result.now == clock.morning
   claim result.talk.events == (old talk).events and result.talk.dawn == (old talk).events.size
+  claim result.has_the_rest_to_come()
 
   talk.pass_night()
-  planned =
-    mishaps.schedule(edit rng, Story.all.filter(story => not talk.happened_yesterday(story)))
+  planned = mishaps.schedule(edit rng, yet_to_happen(talk))
   start_morning(talk, planned, rng)
+}
+
+fn yet_to_happen(talk: Hearsay) -> List<Story> {
+  claim every story: Story {
+    result.count(each => each == story) == if talk.happened_yesterday(story) { 0 } else { 1 }
+  }
+
+  rest = Story.all.filter(story => not talk.happened_yesterday(story))
+  prove rest.all_distinct(story => story)
+  prove every story: Story { rest.has(story) == not talk.happened_yesterday(story) }
+  rest
 }
 
 fn start_morning(take talk: Hearsay, take planned: List<Mishap>, take rng: Rng) -> Day {
@@ -383,6 +397,14 @@ spec fn Day.has_right_audiences(self, from: Size) -> Bool {
 spec fn Day.keeps_to_plan(self, earlier: Day) -> Bool {
   @planned == earlier.planned and every story: Story {
     @sightings(story) - earlier.sightings(story) == @times_due(story) - earlier.times_due(story)
+  }
+}
+
+// Says that each mishap that hasn't happened is still to come, once, and that no other is.
+pub spec fn Day.has_the_rest_to_come(self) -> Bool {
+  every story: Story {
+    @planned.count(mishap => mishap.story == story and mishap.time > @now)
+      == if @sightings(story) == 0 { 1 } else { 0 }
   }
 }
 

@@ -198,6 +198,7 @@ pub fn Game.stay(edit self) {
 
   claim @number == old @number and @is_second_day()
   claim @today.now == clock.morning and @routine.jokes.is_empty()
+  claim @today.has_the_rest_to_come()
   claim old @screen is :review(evening) and @wakes_after(evening)
 
   // The jokes that can't be told again are just those that were performed.

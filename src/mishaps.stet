@@ -14,20 +14,32 @@ const quiet_minutes = 15
 
 // Everyone has one of their two mishaps on the first day. They're returned in order of time.
 pub fn plan(edit rng: Rng) -> List<Mishap> {
+  claim every mishap in result { mishap.time > clock.morning }
+  claim every victim: Resident { result.count(mishap => mishap.story.victim == victim) == 1 }
+
   Resident.all.map(victim => plan_one(edit rng, victim)).sorted_by(mishap => mishap.time)
 }
 
 // Finds a time for each of these stories. They're returned in order of time.
 pub fn schedule(edit rng: Rng, due: [Story]) -> List<Mishap> {
+  claim every mishap in result { mishap.time > clock.morning }
+  claim every story: Story {
+    result.count(mishap => mishap.story == story) == due.count(each => each == story)
+  }
+
   due.map(story => schedule_one(edit rng, story)).sorted_by(mishap => mishap.time)
 }
 
 fn plan_one(edit rng: Rng, victim: Resident) -> Mishap {
+  claim result.story.victim == victim and result.time > clock.morning
+
   story = rng.choice(Story.all.filter(each => each.victim == victim)) else panic("all have stories")
   schedule_one(edit rng, story)
 }
 
 fn schedule_one(edit rng: Rng, story: Story) -> Mishap {
+  claim result.story == story and result.time > clock.morning
+
   victim = story.victim
   stints =
     List.filled_by(victim.routine.size, at => at).filter(at => victim.routine[at] == story.place)

@@ -243,6 +243,16 @@ fn deliver(edit talk: Hearsay, seating: Seating, joke: Joke) -> Reception {
   at_first = first_reactions(talk, joke)
   allude_to(edit talk, joke.setup)
   allude_to(edit talk, joke.punchline)
+
+  // Without this, the claim on the counts needs a long search.
+  prove every resident: Resident, story: Story {
+    person = Person.resident(resident)
+    is_heard = joke.has(story) and (old talk).knows(person, story)
+    talk.knows(person, story) == (old talk).knows(person, story)
+      and talk.hearings(person, story)
+        == (old talk).hearings(person, story) + if is_heard { 1 } else { 0 }
+  }
+
   whispers = whisper_around(edit talk, joke, whispering_pairs(seating, at_first))
   Reception { joke, is_callback, reactions: final_reactions(talk, joke, at_first), whispers }
 }
