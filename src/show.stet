@@ -374,6 +374,8 @@ fn whisper_around(edit talk: Hearsay, joke: Joke, pairs: [(Resident, Resident)])
   var whispers = List<Whisper>()
   for at, (teller, listener) in pairs {
     invariant every whisper in whispers { pairs[..at].has((whisper.teller, whisper.listener)) }
+
+    // Each pair comes up once, and the setup is explained first.
     invariant explains_by_halves(whispers, joke, talk)
     invariant leaves_comic_alone(old talk, talk)
     invariant only_adds(old talk, talk, whispers)
