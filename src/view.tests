@@ -17,6 +17,7 @@ import ./screens/map
 
 const up = "\x1b[A"
 const down = "\x1b[B"
+const home = "\x1b[H"
 const escape = "\x1b"
 const go_backstage = "nsy"
 
@@ -294,7 +295,7 @@ fn jokes_on(screen: Str) -> List<Text> {
 }
 
 // Returns the keys that move to this row of the notebook.
-fn select(row: Size) -> Text { up.repeat(23) + down.repeat(row) }
+fn select(row: Size) -> Text { home + down.repeat(row) }
 
 test "a full act is performed in the seats and the order that the notebook showed" {
   var player = Player.new(u64(each(1..4)))
