@@ -254,6 +254,14 @@ fn deliver(edit talk: Hearsay, seating: Seating, joke: Joke) -> Reception {
   }
 
   whispers = whisper_around(edit talk, joke, whispering_pairs(seating, at_first))
+
+  // Without this, the claim on who is whispered to needs a long search.
+  prove every whisper in whispers {
+    is_whispered(whispers, whisper.listener, whisper.story)
+      and not (old talk).knows(:resident(whisper.listener), whisper.story)
+      and at_first[Int(whisper.listener)] is :puzzled
+  }
+
   Reception { joke, is_callback, reactions: final_reactions(talk, joke, at_first), whispers }
 }
 
