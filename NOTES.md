@@ -1,7 +1,7 @@
 # Notes
 
 ## Open questions about the spec
-None.
+- Should the paper list tellers who didn't laugh? "The Bugle repeats itself" has the reader look a teller up under the same joke, but only laughers had accounts, and a teller may be the comic, or have groaned or not got it. Rules 3 and 11 need those steps, so for now the paper lists them, as go-betweens (see below).
 
 ## Rules that must always hold
 1. Nobody gets a joke without having seen or been told both of its incidents.
@@ -16,6 +16,7 @@ None.
 10. Nothing is gained or lost overnight. At 9:00am everyone has exactly the stories and counts that they had when the show ended.
 11. The second paper traces both halves of every laugh to an eyewitness, with the right day on each step.
 12. Over the two days, each of the 24 mishaps happens exactly once.
+13. Under one joke, no person's step for a story is printed twice.
 
 ## Other rules
 - Each day runs from 9:00am to 7:00pm. An action that's refused takes no time, and one that starts before seven still counts in full.
@@ -38,6 +39,9 @@ None.
 - A pair of stories makes only one joke, in either order. An act may be short, or empty.
 - A whisper explains the setup first, and nobody is whispered a half that they know. Groaners get no whispers.
 - Laughers whisper in alphabetical order, so the review credits the first neighbor who could explain a half.
+- On both papers, an account is that person's own step, and ends at the name of whoever passed the story on. At 80 columns it fits on one line, beside the story's title.
+- Each joke stands by itself, so every name in its accounts can be looked up under that joke, for that story.
+- A go-between is someone on a laugher's trail who didn't laugh at that joke, and may be the comic. Go-betweens come last under the joke, in alphabetical order and then the comic, as "Len helped spread the word." Each has an account of just the halves that reached a laugher through them.
 - The review names a spot after the place that it's in or beside. The crops are at the farm, and anywhere else is in the lane or on the grass.
 - Someone who is sick of both halves is reported as groaning at the setup.
 - The stars begin at 1, 40, 75, 105 and 130 points.
