@@ -5,12 +5,12 @@ import ./clock
 import ./hall { Seating }
 import ./hearsay { Event, Hearsay }
 import ./people { Person, Resident }
-import ./review { Mention, Origin }
+import ./review { GoBetween, Mention, Origin }
 import ./show { Show }
 import ./stories { Story }
 
 // `tomorrow` is the account as it will read after a night's sleep.
-data Memory { account: Text, tomorrow: Text, hearings: Size = 0 }
+data Memory { account: Text, tomorrow: Text, teller: Person? = none, hearings: Size = 0 }
 
 pub type Minds {
   memories: Map<(Person, Story), Memory> = Map(),
@@ -38,6 +38,7 @@ fn Minds.pass_on(self, teller: Person, story: Story, how: Str, how_tomorrow: Str
   Memory {
     account: "{how} from {teller.label()}, who {source.account}",
     tomorrow: "{how_tomorrow} from {teller.label()}, who {source.tomorrow}",
+    teller,
   }
 }
 
@@ -117,6 +118,30 @@ fn Minds.hear_joke(edit self, seating: Seating, joke: Joke) -> List<Mention> {
   })
 }
 
+// Looks up each name in the laughers' accounts, as a reader would, and returns those that the paper
+// has to add.
+fn Minds.go_betweens(self, joke: Joke, mentions: [Mention]) -> List<GoBetween> {
+  var printed = List<(Person, Story)>()
+  for mention in mentions {
+    for half in mention.origins { printed.push((:resident(mention.resident), half.story)) }
+  }
+
+  laughers_steps = printed.size
+  var next = 0
+  while next < printed.size {
+    (person, story) = printed[next]
+    if @memories[(person, story)].teller is some(teller) { printed.push_unique((teller, story)) }
+    next += 1
+  }
+
+  added = printed[laughers_steps..]
+  people.everyone.filter(person => added.any(step => step.0 == person)).map(person => {
+    halves = [joke.setup, joke.punchline].filter(story => added.has((person, story)))
+    origins = halves.map(story => Origin { story, account: @account(person, story) })
+    GoBetween { person, origins }
+  })
+}
+
 fn Minds.expect_same_as(self, talk: Hearsay) {
   for person in people.everyone {
     for story in Story.all {
@@ -152,6 +177,7 @@ pub fn Minds.expect_show(
   for at, joke in jokes {
     mentions = @hear_joke(seating, joke)
     expect review.mentions(evening, at) == mentions
+    expect review.go_betweens(evening, at) == @go_betweens(joke, mentions)
     points += @score(joke, mentions)
   }
 

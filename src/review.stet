@@ -38,6 +38,9 @@ pub data Origin { story: Story, account: Text }
 // What the paper says of how one person took one joke.
 pub data Mention { resident: Resident, summary: Text, origins: List<Origin> = [] }
 
+// Someone who didn't laugh at a joke, but through whom a half of it reached someone who did.
+pub data GoBetween { person: Person, origins: List<Origin> }
+
 // Reports on the joke at that position in the show.
 pub fn mentions(evening: Show, at: Size) -> List<Mention> {
   require at < evening.receptions.size
@@ -96,6 +99,40 @@ fn mention(talk: Hearsay, reception: Reception, resident: Resident) -> Mention {
   setup = origin(talk, :resident(resident), reception.joke.setup)
   punchline = origin(talk, :resident(resident), reception.joke.punchline)
   Mention { resident, summary, origins: [setup, punchline] }
+}
+
+// Returns the rest of the laughers' trails, so that every teller can be looked up under that joke.
+pub fn go_betweens(evening: Show, at: Size) -> List<GoBetween> {
+  require at < evening.receptions.size
+
+  reception = evening.receptions[at]
+  carried = carriers(evening.talk, reception)
+  people.everyone.filter_map(person => {
+    halves = reception.joke.halves().filter(half => carried.has((person, half)))
+    if has_laughed(reception, person) or halves.is_empty() { return none }
+    GoBetween { person, origins: halves.map(half => origin(evening.talk, person, half)) }
+  })
+}
+
+// Returns everyone on a laugher's trail, with the half that it's the trail of.
+fn carriers(talk: Hearsay, reception: Reception) -> Set<(Person, Story)> {
+  var carried = Set<(Person, Story)>()
+  for person in people.everyone {
+    if not has_laughed(reception, person) { continue }
+    for half in reception.joke.halves() {
+      for link in talk.trail(person, half) { carried.add((link.person, half)) }
+    }
+  }
+
+  carried
+}
+
+fn has_laughed(reception: Reception, person: Person) -> Bool {
+  person is :resident(resident) and reception.of(resident).is_laugh()
+}
+
+pub fn GoBetween.summary(self) -> Text {
+  "{if @person is :comic { "You" } else { @person.label() }} helped spread the word."
 }
 
 pub fn origin(talk: Hearsay, person: Person, story: Story) -> Origin {

@@ -30,6 +30,39 @@ test "the review traces both halves for each laugher, and counts a groaner's hea
   expect report[2].origins.is_empty() and report[3].origins.is_empty()
 }
 
+test "tellers who didn't laugh are go-betweens, for just the halves that they got to a laugher" {
+  var talk = Hearsay.new()
+  talk.record(event(:swan, :sight, persons([:kit, :len])))
+  talk.record(event(:swan, :told(:resident(:len)), [:comic]))
+  talk.record(event(:swan, :told(:comic), persons([:bert])))
+  talk.record(event(:swan, :told(:resident(:bert)), persons([:agnes])))
+  talk.record(event(:wig, :sight, persons([:len]) + [Person.comic]))
+  talk.record(event(:wig, :told(:comic), persons([:dot])))
+  talk.record(event(:wig, :told(:resident(:dot)), persons([:agnes, :bert])))
+
+  // Kit tells Agnes only what she knows, and Len is sick of the wig.
+  talk.record(event(:swan, :told(:resident(:kit)), persons([:agnes, :hattie])))
+  for _ in 0..3 { talk.record(event(:wig, :told(:comic), persons([:len]))) }
+  var evening = Show.new(talk, Seating.new())
+  evening.perform(Joke { setup: :swan, punchline: :wig })
+
+  tellers = go_betweens(evening, 0)
+  expect tellers.map(each => each.summary())
+    == ["Dot helped spread the word.", "Len helped spread the word.", "You helped spread the word."]
+  expect tellers.map(each => each.origins.map(half => half.story))
+    == [[:wig], [:swan], [:swan, :wig]]
+  expect tellers[1].origins[0].account == "saw it at the pond (12:00pm)"
+}
+
+test "a joke that nobody laughs at has no go-betweens" {
+  var talk = Hearsay.new()
+  talk.record(event(:swan, :sight, [:comic]))
+  talk.record(event(:swan, :told(:comic), persons([:agnes])))
+  var evening = Show.new(talk, Seating.new())
+  evening.perform(Joke { setup: :swan, punchline: :wig })
+  expect go_betweens(evening, 0).is_empty()
+}
+
 test "the second paper gives each step its own day" {
   var talk = Hearsay.new()
   talk.record(event(:swan, :sight, persons([:agnes])))

@@ -511,6 +511,11 @@ test "the paper prints each account in full, under its own laugher and joke" {
       expected.add("{mention.summary} ")
       for origin in mention.origins { expected.add("{origin.story.title} {origin.account} ") }
     }
+
+    for teller in review.go_betweens(evening, at) {
+      expected.add("{teller.summary()} ")
+      for origin in teller.origins { expected.add("{origin.story.title} {origin.account} ") }
+    }
   }
 
   expect evening.receptions.size == 2 and expected.contains(", who saw it")

@@ -1,6 +1,6 @@
 // The review, as a page of the local paper.
 import extra/term_ui as ui
-import /src/review { Mention }
+import /src/review { Origin }
 import /src/show { Show }
 import /src/village
 import ./palette
@@ -23,9 +23,13 @@ pub fn draw(evening: Show, last_night_points: Int?) {
       callback = if reception.is_callback { " (callback)" } else { "" }
       ui.label("{at + 1}. {reception.joke.title()} ({points}){callback}", style: palette.heading)
       mentions = review.mentions(evening, at)
-      for mention in mentions.filter(each => not each.origins.is_empty()) { paragraph(mention) }
+      for mention in mentions.filter(each => not each.origins.is_empty()) {
+        paragraph(mention.summary, mention.origins)
+      }
+
       unamused = mentions.filter(each => each.origins.is_empty()).map(each => each.summary)
       if not unamused.is_empty() { ui.text(unamused.join(" "), style: palette.muted) }
+      for teller in review.go_betweens(evening, at) { paragraph(teller.summary(), teller.origins) }
       ui.label("")
     }
   })
@@ -37,9 +41,9 @@ fn score(points: Int, last_night_points: Int?) -> Text {
   "{tonight} tonight · {earlier} last night · {points + earlier} in all"
 }
 
-fn paragraph(mention: Mention) {
-  ui.label(mention.summary, style: palette.strong)
-  for origin in mention.origins {
+fn paragraph(summary: Str, origins: [Origin]) {
+  ui.label(summary, style: palette.strong)
+  for origin in origins {
     ui.row(() => {
       ui.label("  {origin.story.title}", style: palette.notable, width: :fixed(20))
       ui.text(origin.account, width: :fill)
