@@ -6,6 +6,7 @@ import ./gossip
 import ./hall { Seating }
 import ./model
 import ./people { Resident }
+import ./reader
 import ./review
 import ./show { Show }
 import ./stories { Story }
@@ -117,10 +118,5 @@ test "after a whole day, the review traces every laugh to an eyewitness" {
   jokes = evening.receptions.map(reception => reception.joke)
   var minds = model.Minds.new()
   minds.expect_show(evening, today.talk, evening.seating, jokes)
-  for at, reception in evening.receptions {
-    for mention in review.mentions(evening, at) {
-      traced = mention.origins.count(origin => origin.account.count("saw it") == 1)
-      expect traced == if reception.of(mention.resident).is_laugh() { 2 } else { 0 }
-    }
-  }
+  reader.expect_traced(evening)
 }

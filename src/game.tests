@@ -1,6 +1,7 @@
 import ./hall { Seat }
 import ./model
 import ./people { Resident }
+import ./reader
 
 fn seats_on(number: u64) -> List<Seat> {
   seating = Game.new(number).seating
@@ -51,6 +52,7 @@ fn Game.play_day(edit self, edit rng: random.Rng, edit minds: model.Minds) {
   while @screen is :stage(_) { @continue_show() }
   :review(evening) = @screen else panic("the review follows the show")
   minds.expect_show(evening, notes.today.talk, notes.seating, notes.routine.jokes)
+  reader.expect_traced(evening)
 }
 
 fn Game.mishaps(self) -> List<(Story, clock.Minute)> {

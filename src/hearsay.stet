@@ -158,7 +158,7 @@ pub spec fn Hearsay.is_first(self, link: Link, story: Story) -> Bool {
     and not knew(@events, link.at, link.person, story)
 }
 
-fn Hearsay.first_link(self, person: Person, story: Story) -> Link {
+pub fn Hearsay.first_link(self, person: Person, story: Story) -> Link {
   proved require @knows(person, story)
 
   claim result.person == person and @is_first(result, story)

@@ -31,13 +31,13 @@ fn Minds.hearings(self, person: Person, story: Story) -> Size {
 
 fn Minds.account(self, person: Person, story: Story) -> Text { @memories[(person, story)].account }
 
-// Returns the memory of someone who first hears the story from this teller. This panics if the
+// Returns the memory of someone who first hears the story from this teller. This fails if the
 // teller doesn't know it.
 fn Minds.pass_on(self, teller: Person, story: Story, how: Str, how_tomorrow: Str) -> Memory {
-  source = @memories[(teller, story)]
+  expect @memories.has((teller, story))
   Memory {
-    account: "{how} from {teller.label()}, who {source.account}",
-    tomorrow: "{how_tomorrow} from {teller.label()}, who {source.tomorrow}",
+    account: "{how} from {teller.label()}",
+    tomorrow: "{how_tomorrow} from {teller.label()}",
     teller,
   }
 }

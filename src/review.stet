@@ -32,7 +32,7 @@ pub table headline(stars: Size) -> Str {
   else => "YOU HAD TO BE THERE"
 }
 
-// How one person came to know one half of a joke.
+// How one person came to know one half of a joke. It stops at the name of whoever told them.
 pub data Origin { story: Story, account: Text }
 
 // What the paper says of how one person took one joke.
@@ -138,16 +138,13 @@ pub fn GoBetween.summary(self) -> Text {
 pub fn origin(talk: Hearsay, person: Person, story: Story) -> Origin {
   proved require talk.knows(person, story)
 
-  // The account has every link of this person's trail for this story, in order, each with its day.
+  // The account is just the first link of this person's trail for this story, with its day.
+  spec first = talk.trail(person, story)[0].at
   claim result.story == story
-  claim result.account
-    == talk.trail(person, story)
-      .map(link => describe(talk.events[link.at], link.at < talk.dawn))
-      .join(", who ")
+  claim result.account == describe(talk.events[first], first < talk.dawn)
 
-  steps = talk.trail(person, story)
-    .map(link => describe(talk.events[link.at], talk.is_yesterday(link.at)))
-  Origin { story, account: steps.join(", who ") }
+  link = talk.first_link(person, story)
+  Origin { story, account: describe(talk.events[link.at], talk.is_yesterday(link.at)) }
 }
 
 fn describe(event: Event, is_yesterday: Bool) -> Text {

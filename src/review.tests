@@ -22,12 +22,17 @@ test "the review traces both halves for each laugher, and counts a groaner's hea
   ]
 
   seen = "saw it at the pond (12:00pm)"
-  told = "heard it at the pond (1:05pm) from you, "
-    + "who heard it at the pond (12:00pm) from Ivor, who {seen}"
+  told = "heard it at the pond (1:05pm) from you"
   expect report[0].origins.map(each => each.account) == [seen, told]
-  expect report[1].origins.map(each => each.account)
-    == [seen, "got it in a whisper from Agnes, who {told}"]
+  expect report[1].origins.map(each => each.account) == [seen, "got it in a whisper from Agnes"]
   expect report[2].origins.is_empty() and report[3].origins.is_empty()
+  expect go_betweens(evening, 0) == [
+    GoBetween { person: :resident(:ivor), origins: [Origin { story: :wig, account: seen }] },
+    GoBetween {
+      person: :comic,
+      origins: [Origin { story: :wig, account: "heard it at the pond (12:00pm) from Ivor" }],
+    },
+  ]
 }
 
 test "tellers who didn't laugh are go-betweens, for just the halves that they got to a laugher" {
@@ -70,9 +75,12 @@ test "the second paper gives each step its own day" {
   talk.pass_night()
   talk.record(event(:swan, :told(:resident(:bert)), persons([:clem])))
   talk.record(event(:swan, :whispered(:resident(:clem)), persons([:dot])))
-  expect origin(talk, :resident(:dot), :swan).account
-    == "got it in a whisper from Clem, who heard it at the pond (12:00pm) from Bert, "
-      + "who got it in a whisper last night from Agnes, who saw it at the pond (12:00pm yesterday)"
+  expect persons([:dot, :clem, :bert, :agnes]).map(one => origin(talk, one, :swan).account) == [
+    "got it in a whisper from Clem",
+    "heard it at the pond (12:00pm) from Bert",
+    "got it in a whisper last night from Agnes",
+    "saw it at the pond (12:00pm yesterday)",
+  ]
 }
 
 test "a story that's told among the crops was heard at the farm" {

@@ -10,6 +10,7 @@ import ./hearsay { Hearsay }
 import ./patter
 import ./people
 import ./performance
+import ./reader
 import ./review
 import ./show { Show }
 import ./stories
@@ -518,8 +519,9 @@ test "the paper prints each account in full, under its own laugher and joke" {
     }
   }
 
-  expect evening.receptions.size == 2 and expected.contains(", who saw it")
+  expect evening.receptions.size == 2 and expected.contains(" from you ")
   expect page.words().list().join(" ").contains(expected)
+  reader.expect_traced(evening)
   rating = page.lines()[3]
   expect rating.count("★") == review.stars(total) and rating.contains(" {total} point")
 }
@@ -1015,9 +1017,18 @@ test "the second paper's stars are for that night alone, and it gives the total"
   expect page.contains("YOU DIDN'T HAVE TO BE THERE")
 }
 
-const how_agnes_got_the_bell = "got it in a whisper last night from Dot, "
-  + "who heard it at the post office (12:03pm yesterday) from June, "
-  + "who saw it at the church (10:05am yesterday)"
+// Returns what the paper has under the joke with that number.
+fn Player.article(self, number: Size) -> reader.Article {
+  :review(evening) = @state.screen else panic("the paper is open")
+  reader.article(evening, number)
+}
+
+// These are her own step, Dot's and June's.
+const how_agnes_got_the_bell: List<Text> = [
+  "got it in a whisper last night from Dot",
+  "heard it at the post office (12:03pm yesterday) from June",
+  "saw it at the church (10:05am yesterday)",
+]
 
 test "the second paper traces a laugh through last night's whisper" {
   var player = after_the_short_day()
@@ -1026,7 +1037,11 @@ test "the second paper traces a laugh through last night's whisper" {
   expect notes.contains("1. Clem's bell + Bert's swan")
   player.session.resize((80, 500))
   page = player.perform().words().list().join(" ")
-  expect page.contains("Agnes laughed at once. Clem's bell {how_agnes_got_the_bell} Bert's swan ")
+  expect page.contains(
+    "Agnes laughed at once. Clem's bell {how_agnes_got_the_bell[0]} Bert's swan "
+  )
+  expect player.article(1).trail("Agnes", "Clem's bell").map(step => step.account)
+    == how_agnes_got_the_bell
 
   :review(evening) = player.state.screen else panic("the review follows the show")
   points = evening.points()
@@ -1039,5 +1054,6 @@ test "an account stays the same, however often the story is heard on the second 
   _ = player.press("t{select(1)}\r".repeat(3))
   talk = player.state.today.talk
   expect talk.hearings(:resident(:agnes), :bell_rope) >= 4
-  expect review.origin(talk, :resident(:agnes), :bell_rope).account == how_agnes_got_the_bell
+  tellers = fixtures.persons([:agnes, :dot, :june])
+  expect tellers.map(one => review.origin(talk, one, :bell_rope).account) == how_agnes_got_the_bell
 }
