@@ -751,15 +751,24 @@ test "bursts of keys, clicks and resizes don't panic, and lead to the show only 
   }
 }
 
-// On day 7, the comic sees Gus's handcuffs and Clem's bell, and pairs them backstage.
-fn short_day_notes() -> Player {
-  var player = Player.new(7)
-  for (key, time) in [("6", 9 * 60 + 32), ("2", 10 * 60 + 7)] {
-    _ = player.play(key)
-    while player.state.today.now < time { _ = player.press(" ") }
-    expect player.state.today.now == time
-  }
+// Walks to the place with that sign, and waits there until this time.
+fn Player.wait_at(edit self, sign: Str, time: clock.Minute) {
+  _ = @play(sign)
+  while @state.today.now < time { _ = @press(" ") }
+  expect @state.today.now == time
+}
 
+// It's 10:07am on day 7, and the comic has seen Gus's handcuffs and Clem's bell.
+fn after_the_bell() -> Player {
+  var player = Player.new(7)
+  player.wait_at("6", 9 * 60 + 32)
+  player.wait_at("2", 10 * 60 + 7)
+  player
+}
+
+// The comic pairs those two stories backstage.
+fn short_day_notes() -> Player {
+  var player = after_the_bell()
   expect player.press("{go_backstage}\r{down}\r").contains("1. Gus's handcuffs + Clem's bell")
   player
 }
@@ -1056,4 +1065,101 @@ test "an account stays the same, however often the story is heard on the second 
   expect talk.hearings(:resident(:agnes), :bell_rope) >= 4
   tellers = fixtures.persons([:agnes, :dot, :june])
   expect tellers.map(one => review.origin(talk, one, :bell_rope).account) == how_agnes_got_the_bell
+}
+
+test "the short day's paper gives each laugher just their own steps" {
+  var player = short_day_notes()
+  screen = player.perform()
+  expect screen.contains("★☆☆☆☆  12 points")
+  expect screen.lines()[5..12].map(line => line.trim_suffix("┃").trim_end()) == [
+    "1. Gus's handcuffs + Clem's bell (12 points)",
+    "Agnes laughed once it was explained.",
+    "  Gus's handcuffs   heard it at the pub (6:24pm) from Ivor",
+    "  Clem's bell       got it in a whisper from Dot",
+    "Clem laughed at once.",
+    "  Gus's handcuffs   heard it at the school (12:29pm) from Kit",
+    "  Clem's bell       saw it at the church (10:05am)",
+  ]
+
+  joke = player.article(1)
+  expect joke.account("Ivor", "Gus's handcuffs") == "heard it at the hall (2:50pm) from Hattie"
+  expect joke.account("Hattie", "Gus's handcuffs") == "heard it at the school (12:29pm) from Kit"
+  expect joke.account("Kit", "Gus's handcuffs") == "saw it on the green (9:32am)"
+  expect joke.lines.size == 29
+  expect joke.lines[28] == "Bert didn't get it. Ezra didn't get it. Len didn't get it."
+}
+
+test "a story that's in two jokes has its accounts under both" {
+  var player = after_the_bell()
+  player.wait_at("6", 14 * 60 + 14)
+  _ = player.press("{go_backstage}{select(0)}\r{select(1)}\r{select(1)}\r{select(2)}\r")
+  _ = player.perform()
+  (first, second) = (player.article(1), player.article(2))
+  expect first.lines[0] == "1. Gus's handcuffs + Clem's bell (12 points)"
+  expect second.lines[0] == "2. Clem's bell + Ezra's scream (21 points)"
+  expect second.account("Ezra", "Clem's bell") == "got it in a whisper from Gus"
+  expect second.account("Ezra", "Ezra's scream") == "saw it at the farm (12:26pm)"
+  expect first.account("Gus", "Clem's bell") == "got it in a whisper from Dot"
+  expect second.account("Gus", "Clem's bell") == "got it in a whisper from Dot"
+}
+
+// Scrolls down the paper until this text shows, and returns its line.
+fn Player.scroll_to(edit self, text: Str) -> Text {
+  var screen = @press("")
+  while not screen.contains(text) {
+    earlier = replace(edit screen, @press(down))
+    expect screen != earlier
+  }
+
+  screen.lines().first_where(line => line.contains(text)) else panic("it's on the screen")
+}
+
+test "the second paper's accounts are one step each, and keep their days" {
+  var player = after_the_short_day()
+  player.wait_at("4", 15 * 60 + 43)
+  barrel = player.state.stories().find(:barrel) else panic("the comic has heard of it")
+  _ = player.press("{go_backstage}{select(1)}\r{select(barrel)}\r")
+  expect player.perform().contains("1. Clem's bell + Bert's barrel (20 points)")
+  expect player.article(1).trail("Bert", "Clem's bell").map(step => (step.name, step.account)) == [
+    ("Bert", "heard it at the pub (5:59pm) from Ivor"),
+    ("Ivor", "got it in a whisper last night from Clem"),
+    ("Clem", "saw it at the church (10:05am yesterday)"),
+  ]
+
+  dots = "heard it at the post office (12:03pm yesterday) from June"
+  expect player.article(1).account("Dot", "Clem's bell") == dots
+  expect player.scroll_to(dots) == "  Clem's bell       {dots}  ┃"
+}
+
+test "the longest account fits on one line, between the longest title and the scroll bar" {
+  longest = stories.Story.all.max_by(story => story.title.size) else panic("there are stories")
+  teller = people.everyone.max_by(person => person.label().size) else panic("there are people")
+  spots = village.Place.all.flat_map(place => place.spots())
+  spot = spots.max_by(each => each.whereabouts().size) else panic("there are places")
+
+  var talk = Hearsay.new()
+  talk.record(fixtures.event(:swan, :sight, people.everyone))
+  talk.record(fixtures.event(longest, :sight, [teller]))
+  telling = fixtures.event(longest, :told(teller), people.everyone.filter(one => one != teller))
+  talk.record(hearsay.Event { ..telling, spot })
+  talk.pass_night()
+  var evening = Show.new(talk, Seating.new()), player = Player.new(1)
+  evening.perform(act.Joke { setup: longest, punchline: :swan })
+  player.state.screen = :review(evening)
+  expect player.scroll_to("heard it")
+    == "  Gus's tart thief  heard it at the post office (12:00pm yesterday) from Hattie┃"
+}
+
+test "a laugh at a story that the comic spread is traced through the comic" {
+  var player = after_the_bell()
+  _ = player.play("1")
+  _ = player.press("t{select(0)}\rt{select(1)}\r{go_backstage}{select(0)}\r{select(1)}\r")
+  _ = player.perform()
+  joke = player.article(1)
+  expect joke.trail("Agnes", "Clem's bell").map(step => step.name) == ["Agnes", "you"]
+  expect joke.lines.last_items(3) == [
+    "You helped spread the word.",
+    "  Gus's handcuffs   saw it on the green (9:32am)",
+    "  Clem's bell       saw it at the church (10:05am)",
+  ]
 }
