@@ -152,6 +152,58 @@ pub fn Hearsay.trail(self, person: Person, story: Story) -> List<Link> {
   links
 }
 
+// Returns everyone who is on the trail of any of these people, which includes themselves.
+pub fn Hearsay.carriers(self, persons: [Person], story: Story) -> Set<Person> {
+  proved require every person in persons { @knows(person, story) }
+
+  claim never panics
+  claim every person in persons { result.has(person) }
+  claim every person in result { @knows(person, story) }
+  claim every listener in result {
+    every teller: Person {
+      if @got_from(listener, story, teller) { result.has(teller) }
+    }
+  }
+
+  claim every teller in result {
+    persons.has(teller) or any listener in result { @got_from(listener, story, teller) }
+  }
+
+  var found = Set<Person>()
+  for person in persons {
+    invariant every teller in found {
+      persons.has(teller) or any listener in found { @got_from(listener, story, teller) }
+    }
+
+    links = @trail(person, story)
+    prove every i in 1..links.size { @got_from(links[i - 1].person, story, links[i].person) }
+    prove every i in 0..links.size {
+      every teller: Person {
+        if @got_from(links[i].person, story, teller) {
+          i + 1 < links.size and links[i + 1].person == teller
+        }
+      }
+    }
+
+    found.extend(links.map(link => link.person))
+    prove every i in 0..links.size { found.has(links[i].person) }
+    prove every i in 1..links.size {
+      any listener in found { @got_from(listener, story, links[i].person) }
+    }
+  }
+
+  found
+}
+
+// Says that this is the teller from whom the listener first got the story.
+pub spec fn Hearsay.got_from(self, listener: Person, story: Story, teller: Person) -> Bool {
+  any at in 0..@events.size {
+    @events[at].reaches(listener, story)
+      and not knew(@events, at, listener, story)
+      and @events[at].teller() == teller
+  }
+}
+
 pub spec fn Hearsay.is_first(self, link: Link, story: Story) -> Bool {
   link.at < @events.size
     and @events[link.at].reaches(link.person, story)

@@ -69,8 +69,18 @@ pub fn mentions(evening: Show, at: Size) -> List<Mention> {
     }
   }
 
+  // Nobody is mentioned twice, and no mention has a story twice.
+  claim result.map(mention => mention.resident) == Resident.all
+  claim every mention in result { has_no_repeats(mention.origins) }
+
   reception = evening.receptions[at]
   Resident.all.map(resident => mention(evening.talk, reception, resident))
+}
+
+spec fn has_no_repeats(origins: [Origin]) -> Bool {
+  every later in 0..origins.size {
+    every earlier in 0..later { origins[earlier].story != origins[later].story }
+  }
 }
 
 // A laugh is never put down to a whisper that came during a later joke.
@@ -105,29 +115,108 @@ fn mention(talk: Hearsay, reception: Reception, resident: Resident) -> Mention {
 pub fn go_betweens(evening: Show, at: Size) -> List<GoBetween> {
   require at < evening.receptions.size
 
-  reception = evening.receptions[at]
-  carried = carriers(evening.talk, reception)
-  people.everyone.filter_map(person => {
-    halves = reception.joke.halves().filter(half => carried.has((person, half)))
-    if has_laughed(reception, person) or halves.is_empty() { return none }
-    GoBetween { person, origins: halves.map(half => origin(evening.talk, person, half)) }
-  })
-}
+  claim never panics
 
-// Returns everyone on a laugher's trail, with the half that it's the trail of.
-fn carriers(talk: Hearsay, reception: Reception) -> Set<(Person, Story)> {
-  var carried = Set<(Person, Story)>()
-  for person in people.everyone {
-    if not has_laughed(reception, person) { continue }
-    for half in reception.joke.halves() {
-      for link in talk.trail(person, half) { carried.add((link.person, half)) }
+  // There are no dead ends: whoever is named in an account has one of their own for that story.
+  claim every listener: Person, story: Story, teller: Person {
+    if has_account(evening.receptions[at], result, listener, story)
+        and evening.talk.got_from(listener, story, teller) {
+      has_account(evening.receptions[at], result, teller, story)
     }
   }
 
-  carried
+  // Each account is that person's own.
+  claim every teller in result {
+    every half in teller.origins {
+      evening.talk.knows(teller.person, half.story)
+        and half == origin(evening.talk, teller.person, half.story)
+    }
+  }
+
+  // A step is only here because another account of that story names its owner.
+  claim every teller: Person, story: Story {
+    if lists(result, teller, story) {
+      any listener: Person {
+        has_account(evening.receptions[at], result, listener, story)
+          and evening.talk.got_from(listener, story, teller)
+      }
+    }
+  }
+
+  // No step is given twice, whether here or in a laugher's mention.
+  claim every later in 0..result.size {
+    every earlier in 0..later { result[earlier].person != result[later].person }
+  }
+
+  claim every teller in result {
+    not has_laughed(evening.receptions[at], teller.person) and has_no_repeats(teller.origins)
+  }
+
+  (talk, reception) = (evening.talk, evening.receptions[at])
+  (setup, punchline) = (reception.joke.setup, reception.joke.punchline)
+  laughers = people.everyone.filter(person => has_laughed(reception, person))
+  with_setup = talk.carriers(laughers, setup)
+  with_punchline = talk.carriers(laughers, punchline)
+
+  var tellers = List<GoBetween>()
+  for done, person in people.everyone {
+    invariant every teller in tellers { people.everyone[..done].has(teller.person) }
+    invariant every one: Person, story: Story {
+      lists(tellers, one, story)
+        == (people.everyone[..done].has(one)
+          and not has_laughed(reception, one)
+          and (story == setup and with_setup.has(one)
+            or story == punchline and with_punchline.has(one)))
+    }
+
+    if has_laughed(reception, person) { continue }
+    var origins = List<Origin>()
+    if with_setup.has(person) { origins.push(origin(talk, person, setup)) }
+    if with_punchline.has(person) { origins.push(origin(talk, person, punchline)) }
+    if not origins.is_empty() { tellers.push(GoBetween { person, origins }) }
+  }
+
+  prove every one: Person { people.everyone.has(one) }
+  prove every one: Person { laughers.has(one) == has_laughed(reception, one) }
+  prove every one: Person, story: Story {
+    has_account(reception, tellers, one, story)
+      == (story == setup and with_setup.has(one) or story == punchline and with_punchline.has(one))
+  }
+
+  prove every teller in tellers {
+    every half in teller.origins { lists(tellers, teller.person, half.story) }
+  }
+
+  prove every one in with_setup { has_account(reception, tellers, one, setup) }
+  prove every one in with_punchline { has_account(reception, tellers, one, punchline) }
+
+  tellers
+}
+
+// Says that this person's step for this story is under the joke, as a laugher's or a go-between's.
+spec fn has_account(
+  reception: Reception,
+  tellers: [GoBetween],
+  person: Person,
+  story: Story,
+) -> Bool {
+  has_laughed(reception, person) and reception.joke.has(story) or lists(tellers, person, story)
+}
+
+spec fn lists(tellers: [GoBetween], person: Person, story: Story) -> Bool {
+  any teller in tellers {
+    teller.person == person and any half in teller.origins { half.story == story }
+  }
 }
 
 fn has_laughed(reception: Reception, person: Person) -> Bool {
+  // The claims on go-betweens use this, so they'd cover fewer laughers if it were wrong.
+  claim every resident: Resident {
+    if person == :resident(resident) { result == reception.of(resident).is_laugh() }
+  }
+
+  claim if person == :comic { not result }
+
   person is :resident(resident) and reception.of(resident).is_laugh()
 }
 

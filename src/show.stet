@@ -62,6 +62,9 @@ pub type Show {
   // How many events the record had at the end of each joke.
   pub readonly endings: ProofOnly<List<Size>> = proof_only([]),
 }
+  // Each joke has two different halves.
+  claim every reception in @receptions { reception.joke.setup != reception.joke.punchline }
+
   // Nobody has laughed at a joke without having seen or been told both of its incidents.
   claim every reception in @receptions {
     every resident: Resident {
