@@ -28,3 +28,31 @@ None of these breaks a rule.
 - **The paper goes back to its top** after ?, or after the terminal has been too small, so a reader
   who is following a trail loses their place.
 - **A joke that scores -1** reads "-1 points".
+
+## 2027-01-08, at 63ebcc0
+No bug found.
+
+### What I tried
+The last review checked the notebook and the papers, so I looked at the village, the stage and the
+terminal. All of it was in the built program.
+- A bot played 24 games of two days, at 80 by 24 and on a tall terminal that showed the whole diary.
+  After each of 4,211 moves, the lit area and the people within earshot fitted the rule for "nearby".
+  Each day's diary had twelve mishaps, and each of 575 hunches came true at its minute.
+- In 328 asks, the first resident with news answered, and the answer was in view at 80 by 24. In 598
+  tellings, the dialog's three columns and the diary's warning agreed with the notebook. Waiting and
+  talking took their stated time, or stopped at seven.
+- For 239 jokes, each face on stage and the points agreed with the paper, and no line was cut short.
+- Ctrl-Z in mid-walk, with a resize before fg. Four signals, after which the terminal was put back,
+  and a closed terminal. Sizes from 1 by 1 to 1000 by 500, and 16 colors or none.
+- Held keys, the arrows once the diary scrolls, and choosing stories by mouse. After two days of
+  day 7, p gave the same seats and first day as starting day 8 afresh.
+
+### For the owner to decide
+Neither breaks a rule. The last review's four points still stand.
+- **Someone listed as "Within earshot" can miss the answer when the comic asks.** On day 7, press 6,
+  wait until 12:42pm, and ask. Flo and Ivor are both listed and lit, but the diary says "Flo tells
+  you", and Ivor doesn't learn the story. Outdoors, an answer carries three paces from its teller,
+  not from the comic. That fits rule 7, but NOTES.md says only that "bystanders hear the answer", and
+  the screen doesn't show beforehand who will. It happened in 23 of the 328 asks.
+- **With 16 colors, lanes and crops vanish in the lit area,** where they're yellow on yellow, and
+  every wall is red. Try TERM=xterm. People and the signs' colors still show.
