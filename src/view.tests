@@ -19,6 +19,8 @@ import ./screens/map
 const up = "\x1b[A"
 const down = "\x1b[B"
 const home = "\x1b[H"
+const page_up = "\x1b[5~"
+const wheel_up = "\x1b[<64;10;20M"  // over the diary
 const escape = "\x1b"
 const go_backstage = "nsy"
 
@@ -1162,4 +1164,42 @@ test "a laugh at a story that the comic spread is traced through the comic" {
     "  Gus's handcuffs   saw it on the green (9:32am)",
     "  Clem's bell       saw it at the church (10:05am)",
   ]
+}
+
+// Returns the lines between the rule under the map and the list of keys.
+fn diary_on(screen: Str) -> List<Text> {
+  screen.lines()[village.height + 2..23].map(line => "{line.trim_suffix("┃").trim()}")
+}
+
+// It's 3:02pm on day 7, and the diary no longer fits on the screen.
+fn with_a_long_diary() -> Player {
+  var player = after_the_bell()
+  player.wait_at("2", 15 * 60 + 2)
+  player
+}
+
+test "a diary that was scrolled back shows what a walk and a question bring" {
+  var player = with_a_long_diary()
+  back = each(page_up, wheel_up)
+  expect player.press("") != player.press(back)
+  arrival = player.play("7")
+  expect arrival.contains("Muttering, 3:20pm")
+  expect arrival.contains("3:18pm Flo tells Ezra, Gus, June and you")
+
+  expect player.press(back) != arrival
+  answer = player.press("a")
+  expect answer.contains("Muttering, 3:30pm")
+  expect answer.contains("3:20pm Flo tells June and you: Flo's pig ran between her legs")
+}
+
+test "a refusal leaves the diary where it is, and waiting brings it back" {
+  var player = with_a_long_diary()
+  morning = diary_on(player.press(page_up))
+  expect morning[0].starts_with("9:32am")
+  refusal = player.press("a")
+  expect refusal.contains("nobody within earshot") and diary_on(refusal) == morning
+
+  later = player.press(" ")
+  expect later.contains("Muttering, 3:07pm")
+  expect diary_on(later).last() == "1:33pm A commotion at the hall. Someone must have seen it."
 }
