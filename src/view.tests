@@ -1203,3 +1203,44 @@ test "a refusal leaves the diary where it is, and waiting brings it back" {
   expect later.contains("Muttering, 3:07pm")
   expect diary_on(later).last() == "1:33pm A commotion at the hall. Someone must have seen it."
 }
+
+// Sends the event, if any, and leaves time for one pace of a walk. Returns the text on the screen.
+fn Player.step(edit self, event: tui.Event?) -> Text {
+  if event is some(input) { @session.send_event(input) }
+  @session.advance(50ms)
+  @press("")
+}
+
+test "whatever moves the clock shows the diary's newest line, and nothing else moves the diary" {
+  // The twin makes the same moves, but never scrolls.
+  seed = u64(each(0..8))
+  var player = visitor(seed, :green, 15 * 60), twin = visitor(seed, :green, 15 * 60)
+  var rng = random.new(seed), returns = 0
+  expect player.press("") == twin.press("")
+  while not player.state.today.is_over() {
+    (time, is_telling) = (player.state.today.now, player.state.screen is :telling)
+    is_walking = player.state.destination is not none
+
+    // A key would interrupt a walk, and the telling dialog would take either for itself.
+    back = if is_walking or rng.chance(0.5) { wheel_up } else { page_up }
+    before = player.press(if is_telling { "" } else { back })
+    was_scrolled = diary_on(before) != diary_on(twin.press(""))
+
+    // Any key will do that stays in the village. A walk goes on by itself.
+    moves = twin.session.active_events().filter(event => {
+      event is :key(key, _) and key is not :page_up | :page_down | :char('n' | '?' | 'q')
+    })
+
+    chosen = if is_walking { none } else { moves.get(rng.below(moves.size)) }
+    (after, unscrolled) = (player.step(chosen), twin.step(chosen))
+    if player.state.today.now > time {
+      newest = player.diary_lines().last() else panic("there have been mishaps")
+      expect diary_on(after).join(" ").ends_with(newest) and after == unscrolled
+      if was_scrolled { returns += 1 }
+    } else if not is_telling and player.state.screen is :village {
+      expect diary_on(after) == diary_on(before)
+    }
+  }
+
+  expect returns > 10
+}
