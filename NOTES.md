@@ -17,9 +17,10 @@
 11. The second paper traces both halves of every laugh to an eyewitness, with the right day on each step.
 12. Over the two days, each of the 24 mishaps happens exactly once.
 13. Under one joke, no person's step for a story is printed twice.
+14. In the village, after anything that takes time, the diary's newest line is on the screen.
 
 ## Other rules
-- Each day runs from 9:00am to 7:00pm. An action that's refused takes no time, and one that starts before seven still counts in full.
+- Each day runs from 9:00am to 7:00pm. An action that's refused takes no time, and leaves the diary where it was scrolled to. One that starts before seven still counts in full.
 - Each of the twelve residents has one of their two mishaps on the first day, and the other on the second. Routines are the same every day.
 - "Nearby" means in the same building, or both outdoors and within about three paces.
 - Backstage is nearby nobody, even those in the hall. Routines, mishaps and gossip carry on, but no story is told for the comic's sake, and the map has no comic and no lit area.

@@ -96,7 +96,10 @@ fn diary_lines(today: Day, opening: Str) {
   entries = diary.entries(today.talk)
   ui.separator()
   if entries.is_empty() { ui.text(opening) }
-  ui.scroll_list("diary", entries.size, follows_end: true, takes_focus: false, at => {
+
+  // Each minute has a list of its own, so scrolling lasts only until the clock moves.
+  name = "diary at {today.now}"
+  ui.scroll_list(name, entries.size, follows_end: true, takes_focus: false, at => {
     entry = entries[at]
     style = match entry.tone {
       :discovery => palette.notable
