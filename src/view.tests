@@ -148,6 +148,47 @@ test "on any color terminal, a sign is red just when a mishap is coming there" (
   }
 }
 
+// One character of the map, in the colors that a terminal shows it in.
+type Cell { column: Size, row: Size, mark: Char, style: Style }
+
+fn map_cells(frame: Frame, support: ColorSupport) -> List<Cell> {
+  rows = frame.runs()
+  var cells = List<Cell>()
+  for row in 1..=village.height {
+    var terminal = tui.Pane.new(80, 2, 0)
+    _ = terminal.push(tui.format_runs(rows[row], support))
+    marks = terminal.row(0).flat_map(run => run.text.char_list().map(mark => (mark, run.style)))
+    for column, (mark, style) in marks[..village.width * 2] {
+      cells.push(Cell { column, row, mark, style })
+    }
+  }
+
+  cells
+}
+
+fn Cell.shows(self) -> Bool { @mark != ' ' and @style.color != @style.background }
+
+fn Cell.has_red(self) -> Bool {
+  is_red(@style.background) or @mark != ' ' and is_red(@style.color)
+}
+
+fn marks_of(cells: [Cell]) -> Text { cells.map(cell => "{cell.mark}").join("") }
+
+test "with 16 colors, the lit lane and crops show, and only a troubled sign is red" {
+  var player = Player.new(7)
+  lit_background = shown_as(lit, :ansi16)
+  morning = map_cells(player.render(), :ansi16)
+  seen = morning.filter(cell => cell.shows() and cell.style.background == lit_background)
+  expect marks_of(seen).contains("░░░░░░@░░░░░░░")
+  expect marks_of(morning.filter(cell => cell.has_red())) == ""
+
+  expect player.play("7").contains("9:11am")
+  farm = map_cells(player.render(), :ansi16)
+  crops = farm.filter(cell => cell.mark == 'v' and cell.style.background == lit_background)
+  expect not crops.is_empty() and crops.all(cell => cell.shows())
+  expect marks_of(farm.filter(cell => cell.has_red())) == "6 green"
+}
+
 test "the three soonest mishaps are listed, with their keys and their times" (
   number: u64,
   time: clock.Minute,
