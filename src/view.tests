@@ -99,25 +99,32 @@ fn is_red(color: Color) -> Bool {
   }
 }
 
+type Sign { place: village.Place, text: Text, left: Size, row: Size }
+
 // Passers-by can hide part of a sign, so this finds each one on the day's first screen.
-fn red_signs(frame: Frame, support: ColorSupport) -> List<village.Place> {
+fn signs() -> List<Sign> {
   var newcomer = Player.new(0)
   opening = newcomer.press("")
-  rows = frame.runs()
-  village.Place.all.filter(place => {
-    sign = "{map.key(place)} {place.label.cut(' ').0}"
-    row = opening.lines().find_where(line => line.contains(sign))
+  village.Place.all.map(place => {
+    text = "{map.key(place)} {place.label.cut(' ').0}"
+    row = opening.lines().find_where(line => line.contains(text))
       else panic("each place has a sign")
-    left = opening.lines()[row].cut_text(sign).0.char_count()
-    cells = rows[row].flat_map(run => run.text.char_list().map(c => (c, run.style.background)))
+    Sign { place, text, left: opening.lines()[row].cut_text(text).0.char_count(), row }
+  })
+}
+
+fn red_signs(frame: Frame, support: ColorSupport) -> List<village.Place> {
+  rows = frame.runs()
+  signs().filter_map(sign => {
+    cells = rows[sign.row].flat_map(run => run.text.char_list().map(c => (c, run.style.background)))
     var reds = List<Bool>()
-    for at, letter in sign.char_list() {
-      (shown, background) = cells[left + at]
+    for at, letter in sign.text.char_list() {
+      (shown, background) = cells[sign.left + at]
       if shown == letter { reds.push_unique(is_red(shown_as(background, support))) }
     }
 
     [is_all_red] = reds else panic("some of the sign shows, and it's all one color")
-    is_all_red
+    if is_all_red { sign.place } else { none }
   })
 }
 
@@ -187,6 +194,36 @@ test "with 16 colors, the lit lane and crops show, and only a troubled sign is r
   crops = farm.filter(cell => cell.mark == 'v' and cell.style.background == lit_background)
   expect not crops.is_empty() and crops.all(cell => cell.shows())
   expect marks_of(farm.filter(cell => cell.has_red())) == "6 green"
+}
+
+fn Sign.covers(self, cell: Cell) -> Bool {
+  cell.row == @row and @left <= cell.column < @left + @text.size
+}
+
+test "on any color terminal, every mark on the map shows, and only a troubled sign is red" {
+  support = each(ColorSupport.ansi16, ColorSupport.ansi256, ColorSupport.true_color)
+  (all_signs, lit_background) = (signs(), shown_as(lit, support))
+  var player = Player.new(7), rng = random.new(7)
+  var lit_marks = Set<Char>(), unlit_marks = Set<Char>()
+
+  // At seven, a dialog covers the map.
+  while player.state.today.now < clock.showtime - 1 {
+    if player.state.destination is none { player.state.destination = rng.choice(village.Place.all) }
+    player.state.travel()
+    hunches = player.state.today.hunches()
+    troubled = all_signs.filter(sign => hunches.any(hunch => hunch.story.place == sign.place))
+    cells = map_cells(player.render(), support)
+    expect cells.filter(cell => cell.mark != ' ' and not cell.shows()) == []
+    expect cells.filter(cell => cell.has_red() and not troubled.any(sign => sign.covers(cell)))
+      == []
+    for cell in cells {
+      edit marks = if cell.style.background == lit_background { lit_marks } else { unlit_marks }
+      marks.add(cell.mark)
+    }
+  }
+
+  // The day's walking has shown each kind of ground, and someone talking, both lit and unlit.
+  for mark in "*v░█♣≈╓\"".chars { expect lit_marks.has(mark) and unlit_marks.has(mark) }
 }
 
 test "the three soonest mishaps are listed, with their keys and their times" (
