@@ -18,6 +18,7 @@
 12. Over the two days, each of the 24 mishaps happens exactly once.
 13. Under one joke, no person's step for a story is printed twice.
 14. In the village, after anything that takes time, the diary's newest line is on the screen.
+15. With 16 colors, 256 or more, every mark on the map differs in color from its background, lit or not, and the lit area shows. Nothing on the map is red but the sign of a place where a mishap is coming.
 
 ## Other rules
 - Each day runs from 9:00am to 7:00pm. An action that's refused takes no time, and leaves the diary where it was scrolled to. One that starts before seven still counts in full.

@@ -13,13 +13,15 @@ const quiet_sign_color = 187
 // A quotation mark follows someone for this long after they tell a story.
 const chatter_minutes = 6
 
+// With 16 colors, the lit area is yellow and the rest is black, so no mark can be a shade that
+// becomes one of those, as olive does. Nor can it be brown or pink, which become red.
 table look(terrain: Terrain) -> (Str, u8) {
   :grass   => ("  ", 65)
-  :flowers => ("*,", 175)
-  :crops   => ("vv", 142)
-  :lane    => ("░░", 101)
-  :floor   => ("  ", 137)
-  :wall    => ("██", 137)
+  :flowers => ("*,", 176)
+  :crops   => ("vv", 107)
+  :lane    => ("░░", 102)
+  :floor   => ("  ", 179)
+  :wall    => ("██", 179)
   :tree    => ("♣♣", 34)
   :water   => ("≈≈", 39)
   :pump    => ("╓╴", 250)
