@@ -20,6 +20,7 @@ const up = "\x1b[A"
 const down = "\x1b[B"
 const home = "\x1b[H"
 const page_up = "\x1b[5~"
+const page_down = "\x1b[6~"
 const wheel_up = "\x1b[<64;10;20M"  // over the diary
 const escape = "\x1b"
 const go_backstage = "nsy"
@@ -1321,4 +1322,41 @@ test "whatever moves the clock shows the diary's newest line, and nothing else m
   }
 
   expect returns > 10
+}
+
+// The short day's paper is open, and has been turned to its second page.
+fn partway_down_the_paper() -> Player {
+  var player = short_day_notes()
+  _ = player.perform()
+  lines = player.press(page_down).lines()
+  expect lines[5].contains("Clem's bell       got it in a whisper from Clem")
+  expect lines[6].starts_with("Gus laughed once it was explained.")
+  player
+}
+
+test "the paper keeps its place while the help is open" {
+  var player = partway_down_the_paper()
+  page = player.press("")
+  expect player.press("?").contains("Y O U   H A D")
+  expect player.press(each("?", "\r", escape)) == page
+}
+
+test "the paper keeps its place while the terminal is too small" {
+  var player = partway_down_the_paper()
+  page = player.press("")
+  player.session.resize((60, 20))
+  expect player.press("").contains("at least 80 by 24")
+  player.session.resize((80, 24))
+  expect player.press("") == page
+}
+
+test "the second paper opens at its top, wherever the first was left" {
+  var player = partway_down_the_paper()
+  _ = player.press("sy")
+  player.wait_at("4", 15 * 60 + 43)
+  barrel = player.state.stories().find(:barrel) else panic("the comic has heard of it")
+  _ = player.press("{go_backstage}{select(1)}\r{select(barrel)}\r")
+  expect player.perform()
+    .lines()[5]
+    .starts_with("1. Clem's bell + Bert's barrel (20 points) (callback)")
 }
