@@ -19,9 +19,11 @@ import ./screens/map
 const up = "\x1b[A"
 const down = "\x1b[B"
 const home = "\x1b[H"
+const end = "\x1b[F"
 const page_up = "\x1b[5~"
 const page_down = "\x1b[6~"
-const wheel_up = "\x1b[<64;10;20M"  // over the diary
+const wheel_up = "\x1b[<64;10;20M"  // over the diary, or the paper
+const wheel_down = "\x1b[<65;10;20M"
 const escape = "\x1b"
 const go_backstage = "nsy"
 
@@ -1359,4 +1361,70 @@ test "the second paper opens at its top, wherever the first was left" {
   expect player.perform()
     .lines()[5]
     .starts_with("1. Clem's bell + Bert's barrel (20 points) (callback)")
+}
+
+const scrolling_keys: List<Text> = [up, down, page_up, page_down, home, end, wheel_up, wheel_down]
+
+// Covers the screen for a while, and tries to scroll it meanwhile.
+fn Player.interrupt(edit self, edit rng: random.Rng, size: (Int, Int)) {
+  opens_help = rng.chance(0.5)
+  if opens_help { _ = @press("?") }
+  for _ in 0..=rng.below(3) {
+    @session.resize(match rng.below(if opens_help { 4 } else { 2 }) {
+      0 => (rng.below(80), rng.below(100))
+      1 => (rng.below(200), rng.below(24))
+      2 => (80 + rng.below(120), 24 + rng.below(100))
+      else => size
+    })
+
+    covered = @press("")
+    expect not covered.contains("Bugle") and not covered.contains("laughed")
+    expect @press(scrolling_keys[rng.below(scrolling_keys.size)]) == covered
+  }
+
+  @session.resize(size)
+  _ = @press("")
+  if opens_help { _ = @press(["?", "\r", " ", escape][rng.below(4)]) }
+}
+
+test "either paper reads the same, however often it's covered, and from any line" {
+  seed = u64(each(0..4))
+  var player = Player.new(seed), rng = random.new(seed)
+  size = each((80, 24), (110, 31))
+  player.session.resize(size)
+  for night in 1..=2 {
+    player.ask_around(5 * night)
+    player.write_any_act(edit rng)
+    _ = player.press("s")
+    while player.state.screen is :stage(_) { _ = player.press(" ") }
+    expect player.press("").lines()[5].starts_with("1. ")
+
+    // The twin scrolls in the same way, and is never interrupted.
+    var twin = Player { state: player.state, session: ui.Session.new(size) }
+    _ = twin.press("")
+    for _ in 0..30 {
+      key = scrolling_keys[rng.below(scrolling_keys.size)]
+      page = player.press(key)
+      expect page == twin.press(key)
+      player.interrupt(edit rng, size)
+      expect player.press("") == page
+    }
+
+    _ = player.press("{end}sy")
+  }
+}
+
+test "keys that arrive all at once don't scroll the paper behind the help" {
+  var player = partway_down_the_paper()
+  page = player.press("")
+  expect player.press("?{scrolling_keys[each(0..scrolling_keys.size)]}?") == page
+}
+
+test "a new paper opens at its top, even if every key since the last one arrives at once" {
+  var player = after_the_bell()
+  player.wait_at("6", 14 * 60 + 14)
+  _ = player.press("{go_backstage}{select(0)}\r{select(1)}\r")
+  expect player.perform() != player.press(page_down)
+  page = player.press("sy{go_backstage}{select(1)}\r{select(2)}\rsy   ")
+  expect page.lines()[5].starts_with("1. Clem's bell + Ezra's scream")
 }
