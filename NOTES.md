@@ -46,6 +46,7 @@
 - A go-between is someone on a laugher's trail who didn't laugh at that joke, and may be the comic. Go-betweens come last under the joke, in alphabetical order and then the comic, as "Len helped spread the word." Each has an account of just the halves that reached a laugher through them.
 - The review names a spot after the place that it's in or beside. The crops are at the farm, and anywhere else is in the lane or on the grass.
 - Someone who is sick of both halves is reported as groaning at the setup.
+- Either paper keeps its place behind the help, and while the terminal is too small. Back at the same size, it shows just the lines that were left. A new paper opens at its top.
 - The stars begin at 1, 40, 75, 105 and 130 points.
 - Playing again, from either paper, starts the next number in a fresh village.
 

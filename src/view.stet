@@ -20,6 +20,7 @@ pub fn draw(edit state: Game) {
   ui.with_size((columns, rows) => {
     if columns >= min_columns and rows >= min_rows { return draw_game(edit state) }
     ui.text("Make the terminal at least {min_columns} by {min_rows}, or press Ctrl-C to quit.")
+    paper.keep_place()
   })
 }
 
@@ -44,6 +45,7 @@ fn is_continued() -> Bool { ui.is_pressed(:char(' ')) or ui.is_pressed(:enter) }
 fn current_screen(edit state: Game) {
   if state.shows_help {
     help.draw()
+    paper.keep_place()
     if is_continued() or ui.is_pressed(:escape) { state.shows_help = false }
     return
   }

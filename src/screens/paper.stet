@@ -5,6 +5,8 @@ import /src/show { Show }
 import /src/village
 import ./palette
 
+const scroll_name = "review"
+
 pub fn draw(evening: Show, last_night_points: Int?) {
   stars = review.stars(evening.points())
   rating = "★".repeat(stars) + "☆".repeat(5 - stars)
@@ -16,7 +18,7 @@ pub fn draw(evening: Show, last_night_points: Int?) {
     align: :center,
   )
   ui.separator()
-  ui.scroll("review", () => {
+  ui.scroll(scroll_name, () => {
     if evening.receptions.is_empty() { ui.text("The comic told no jokes. The raffle began early.") }
     for at, reception in evening.receptions {
       points = reception.points().with_noun("point", "points")
@@ -33,6 +35,12 @@ pub fn draw(evening: Show, last_night_points: Int?) {
       ui.label("")
     }
   })
+}
+
+// A widget forgets how far it was scrolled as soon as a frame leaves it out. So whatever covers the
+// paper draws this in its place, which can't be seen or scrolled.
+pub fn keep_place() {
+  ui.scroll(scroll_name, takes_focus: false, height: :fixed(0), () => {})
 }
 
 fn score(points: Int, last_night_points: Int?) -> Text {
