@@ -1428,3 +1428,18 @@ test "a new paper opens at its top, even if every key since the last one arrives
   page = player.press("sy{go_backstage}{select(1)}\r{select(2)}\rsy   ")
   expect page.lines()[5].starts_with("1. Clem's bell + Ezra's scream")
 }
+
+test "a score of -1 is one point, on stage and in the paper" {
+  var player = after_the_bell()
+  _ = player.play("1")
+  expect player.press("t{select(0)}\rt{select(0)}\r").contains("Muttering, 10:38am")
+  verdict = player.press("{go_backstage}{select(0)}\r{select(1)}\rsy  ")
+  expect verdict.contains("1 laughed at once, 3 after a whisper, and 3 groaned.")
+  expect verdict.contains(" -1 point\n")
+
+  page = player.press(" ")
+  expect page.contains("☆☆☆☆☆  -1 point\n")
+  expect page.contains("1. Gus's handcuffs + Clem's bell (-1 point)")
+  _ = player.press("sy{go_backstage}")
+  expect player.perform().contains("0 points tonight · -1 last night · -1 in all")
+}
