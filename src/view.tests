@@ -1443,3 +1443,39 @@ test "a score of -1 is one point, on stage and in the paper" {
   _ = player.press("sy{go_backstage}")
   expect player.perform().contains("0 points tonight · -1 last night · -1 in all")
 }
+
+// Returns each number that's followed by "point" or "points", along with that word.
+fn scores_on(screen: Str) -> List<Text> {
+  words = screen.words().map(word => "{word.trim_chars(ascii_set("()"))}")
+  var scores = List<Text>()
+  for at, word in words {
+    if word == "point" or word == "points" { scores.push("{words[at - 1]} {word}") }
+  }
+
+  scores
+}
+
+test "wherever a score has its noun, that's singular just for 1 and -1" {
+  // Flo laughs first, and explains the joke to some of her neighbors, while others groan.
+  helped = fixtures.persons([:bert, :ezra, :gus, :june])[..each(0..=4)]
+  weary = fixtures.persons([:dot, :kit, :len])[..each(0..=3)]
+  var talk = Hearsay.new()
+  talk.record(fixtures.event(:swan, :sight, fixtures.persons([:flo]) + helped))
+  talk.record(fixtures.event(:wig, :sight, fixtures.persons([:flo])))
+  for _ in 0..3 {
+    talk.record(fixtures.event(:wig, :told(:resident(:flo)), weary))
+  }
+
+  joke = act.Joke { setup: :swan, punchline: :wig }
+  live = performance.start(Show.new(talk, Seating.new()), [joke]) else panic("there's a joke")
+
+  var player = Player.new(1), scores = List<Text>()
+  player.state.screen = :stage(live)
+  player.state.last_night_points = each(none, some(-1))
+  while player.state.screen is :stage(_) { scores.append(scores_on(player.press(" "))) }
+
+  // It's on stage, beside the stars, and in the joke's heading.
+  points = 2 + helped.size - 2 * weary.size
+  expect scores
+    == List.filled(3, if points.abs() == 1 { "{points} point" } else { "{points} points" })
+}
