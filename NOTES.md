@@ -47,6 +47,7 @@
 - The review names a spot after the place that it's in or beside. The crops are at the farm, and anywhere else is in the lane or on the grass.
 - Someone who is sick of both halves is reported as groaning at the setup.
 - Either paper keeps its place behind the help, and while the terminal is too small. Back at the same size, it shows just the lines that were left. A new paper opens at its top.
+- A score of 1 or -1 reads "1 point" or "-1 point", and any other has "points".
 - The stars begin at 1, 40, 75, 105 and 130 points.
 - Playing again, from either paper, starts the next number in a fresh village.
 

@@ -55,6 +55,11 @@ pub fn Reception.points(self) -> Int {
   @reactions.sum(reaction => points_for(reaction, @joke.is_neat(), @is_callback))
 }
 
+// `with_noun` would say "-1 points".
+pub fn format_points(points: Int) -> Text {
+  if points == -1 { "-1 point" } else { points.with_noun("point") }
+}
+
 pub type Show {
   pub readonly talk: Hearsay,
   pub readonly seating: Seating,

@@ -21,7 +21,7 @@ pub fn draw(evening: Show, last_night_points: Int?) {
   ui.scroll(scroll_name, () => {
     if evening.receptions.is_empty() { ui.text("The comic told no jokes. The raffle began early.") }
     for at, reception in evening.receptions {
-      points = reception.points().with_noun("point", "points")
+      points = show.format_points(reception.points())
       callback = if reception.is_callback { " (callback)" } else { "" }
       ui.label("{at + 1}. {reception.joke.title()} ({points}){callback}", style: palette.heading)
       mentions = review.mentions(evening, at)
@@ -44,7 +44,7 @@ pub fn keep_place() {
 }
 
 fn score(points: Int, last_night_points: Int?) -> Text {
-  tonight = points.with_noun("point", "points")
+  tonight = show.format_points(points)
   earlier = last_night_points else return tonight
   "{tonight} tonight · {earlier} last night · {points + earlier} in all"
 }

@@ -104,5 +104,5 @@ fn commentary(live: Performance, reception: Reception) {
   groans = reception.reactions.count(reaction => reaction is :groans(_, _))
   ui.label(first_impression(first), align: :center)
   ui.label("{first} laughed at once, {late} after a whisper, and {groans} groaned.", align: :center)
-  ui.label(reception.points().with_noun("point", "points"), style: palette.strong, align: :center)
+  ui.label(show.format_points(reception.points()), style: palette.strong, align: :center)
 }
