@@ -1,7 +1,7 @@
 # Notes
 
 ## Open questions about the spec
-- Should the paper list tellers who didn't laugh? "The Bugle repeats itself" has the reader look a teller up under the same joke, but only laughers had accounts, and a teller may be the comic, or have groaned or not got it. Rules 3 and 11 need those steps, so for now the paper lists them, as go-betweens (see below).
+None.
 
 ## Rules that must always hold
 1. Nobody gets a joke without having seen or been told both of its incidents.
@@ -35,7 +35,7 @@
 - Residents don't volunteer their own mishaps, or a story that they've already shared with everyone present, on either day. If asked, they tell their latest news first, and own up once they have nothing else to tell.
 - Residents who already knew a story when it was joked about have shared it with each other, though not with the comic. So have a whisperer and their listener.
 - If several residents have news, the first in alphabetical order answers.
-- Bystanders hear the answer when the comic asks, and it counts as a hearing for them.
+- When the comic asks, those near whoever answers hear it too, and it counts as a hearing for them. It carries from that resident and not from the comic, so outdoors someone listed as "Within earshot" can miss it.
 - The notebook shows tonight's seats, and every resident's true count for each story that the comic knows. A count of ten or more is a + in the grid, and is given in full on the seating plan.
 - While a joke is being written, each seat says how it would land before its own whispers: laughs, groans, half or blank. That allows for the earlier jokes in the act and their whispers, but not for gossip that's still to come, so at seven it's exact.
 - A pair of stories makes only one joke, in either order. An act may be short, or empty.
@@ -49,6 +49,7 @@
 - Either paper keeps its place behind the help, and while the terminal is too small. Back at the same size, it shows just the lines that were left. A new paper opens at its top.
 - A score of 1 or -1 reads "1 point" or "-1 point", and any other has "points".
 - The stars begin at 1, 40, 75, 105 and 130 points.
+- Ctrl-C quits at once, though q asks first.
 - Playing again, from either paper, starts the next number in a fresh village.
 
 ## Other rules of the second day

@@ -1,4 +1,6 @@
 # Reviews
+The ticket "The diary gets stuck, and three smaller faults" settled all six of the points that the
+two reviews of 2027-01-08 left for the owner. NOTES.md has the rules.
 
 ## 2027-01-08, at 76d31b3
 No bug found.

@@ -307,6 +307,15 @@ test "asking gets one answer, and takes ten minutes" {
   expect player.state.today.talk.events[events..].count(event => event.time == time) == 1
 }
 
+test "an answer carries from whoever gives it, so someone within earshot can miss it" {
+  var player = Player.new(7)
+  player.wait_at("6", 12 * 60 + 42)
+  expect player.state.today.company() == [:flo, :ivor]
+  expect player.press("a").contains("12:42pm Flo tells you: Ezra")
+  expect player.state.stories().has(:duckling)
+  expect not player.state.today.talk.knows(:resident(:ivor), :duckling)
+}
+
 test "the notebook shows each resident's count of hearings" {
   var player = Player.new(1)
   player.collect(1)
