@@ -4,80 +4,23 @@ import extra/tui { Color, Frame }
 import ./day
 import ./diary
 import ./fixtures
-import ./gossip
 import ./hall { Seating }
 import ./hearsay { Hearsay }
 import ./patter
 import ./people
 import ./performance
+import ./playing {
+  Player, down, end, escape, go_backstage, home, jokes_on, page_down, page_up, select, up,
+  wheel_down, wheel_up, words_on,
+}
 import ./reader
 import ./review
 import ./show { Show }
 import ./stories
 import ./screens/map
 
-const up = "\x1b[A"
-const down = "\x1b[B"
-const home = "\x1b[H"
-const end = "\x1b[F"
-const page_up = "\x1b[5~"
-const page_down = "\x1b[6~"
-const wheel_up = "\x1b[<64;10;20M"  // over the diary, or the paper
-const wheel_down = "\x1b[<65;10;20M"
-const escape = "\x1b"
-const go_backstage = "nsy"
-
 // The background of what the comic can see and hear.
 const lit = Color.numbered(58)
-
-// A game on a screen of 80 by 24, with no terminal.
-type Player { state: Game, session: ui.Session }
-
-fn Player.new(number: u64) -> Player {
-  Player { state: Game.new(number), session: ui.Session.new((80, 24)) }
-}
-
-fn Player.render(edit self) -> Frame {
-  @session.render((edit provider) => with ui.View = edit provider { draw(edit @state) })
-}
-
-// Types these keys, and returns the text on the screen.
-fn Player.press(edit self, keys: Str) -> Text {
-  @session.send_keys(keys)
-  @render().text()
-}
-
-fn Player.finish_walk(edit self) {
-  while @state.destination is not none {
-    @session.advance(50ms)
-    _ = @press("")
-  }
-}
-
-// Types these keys one at a time, and leaves each walk to finish.
-fn Player.play(edit self, keys: Str) -> Text {
-  for key in keys.chars {
-    _ = @press("{key}")
-    @finish_walk()
-  }
-
-  @press("")
-}
-
-// Returns the whole diary, including what has scrolled off the screen.
-fn Player.diary_lines(self) -> List<Text> {
-  diary.entries(@state.today.talk).map(entry => "{clock.format(entry.time)} {entry.text}")
-}
-
-// Follows hunches until the comic knows this many stories.
-fn Player.collect(edit self, count: Size) {
-  while @state.stories().size < count {
-    expect not @state.today.is_over()
-    if @state.today.hunches().first() is some(hunch) { _ = @press("{map.key(hunch.story.place)}") }
-    @finish_walk()
-    _ = @press(" ")
-  }
-}
 
 test "the map has the comic and a numbered sign for each place" {
   var player = Player.new(1)
@@ -374,22 +317,6 @@ test "a joke goes from the notebook to the stage, and then into the paper" {
   expect page.contains("saw it")
 }
 
-// Returns those of the wanted words that are on these lines of the screen, in reading order.
-fn words_on(screen: Str, from: Size, to: Size, wanted: [Text]) -> List<Text> {
-  rows = screen.lines()[from..to].join("\n")
-  rows.words().map(word => "{word}").filter(word => wanted.has(word))
-}
-
-// Returns each joke's number and title, without the theme or the points that follow it.
-fn jokes_on(screen: Str) -> List<Text> {
-  screen.lines()
-    .filter(line => line.contains(" + ") and line[1] == '.')
-    .map(line => "{line.cut('(').0.trim()}")
-}
-
-// Returns the keys that move to this row of the notebook.
-fn select(row: Size) -> Text { home + down.repeat(row) }
-
 test "a full act is performed in the seats and the order that the notebook showed" {
   var player = Player.new(u64(each(1..4)))
   player.collect(4)
@@ -472,24 +399,6 @@ test "the notebook foretells the groans at a story that earlier jokes wear out" 
     == (laughs, groans)
 }
 
-// This asks for stories too, since on a few days hunches alone lead to only three or four.
-fn Player.ask_around(edit self, count: Size) {
-  while @state.stories().size < count {
-    expect not @state.today.is_over()
-    if @state.today.hunches().first() is some(hunch) { @state.destination = hunch.story.place }
-    while @state.destination is not none { @state.travel() }
-    @state.today.wait(5)
-    @state.ask()
-  }
-}
-
-// Returns the keys that pick any story as a setup, and move to another.
-fn Player.draft_any(self, edit rng: random.Rng) -> Text {
-  known = @state.stories().size
-  setup = rng.below(known)
-  "{select(setup)}\r{select((setup + 1 + rng.below(known - 1)) % known)}"
-}
-
 test "wherever a joke comes in the act, it lands as the notebook foretold" (
   number: u64,
   whims: u64,
@@ -513,11 +422,6 @@ test "the forecast is exact on the second night too" (number: u64, whims: u64) {
   expect player.state.is_second_day()
   player.write_any_act(edit rng)
   player.expect_exact_forecast(edit rng)
-}
-
-fn Player.write_any_act(edit self, edit rng: random.Rng) {
-  _ = @press(if @state.today.is_over() { "\r" } else { go_backstage })
-  while @state.routine.jokes.size < 5 { _ = @press("{@draft_any(edit rng)}\r") }
 }
 
 // Drops some of a full act, and writes one more joke.
@@ -843,13 +747,6 @@ test "bursts of keys, clicks and resizes don't panic, and lead to the show only 
   }
 }
 
-// Walks to the place with that sign, and waits there until this time.
-fn Player.wait_at(edit self, sign: Str, time: clock.Minute) {
-  _ = @play(sign)
-  while @state.today.now < time { _ = @press(" ") }
-  expect @state.today.now == time
-}
-
 // It's 10:07am on day 7, and the comic has seen Gus's handcuffs and Clem's bell.
 fn after_the_bell() -> Player {
   var player = Player.new(7)
@@ -863,13 +760,6 @@ fn short_day_notes() -> Player {
   var player = after_the_bell()
   expect player.press("{go_backstage}\r{down}\r").contains("1. Gus's handcuffs + Clem's bell")
   player
-}
-
-// Goes on with a short act, and returns the paper.
-fn Player.perform(edit self) -> Text {
-  _ = @press("sy")
-  while @state.screen is :stage(_) { _ = @press(" ") }
-  @press("")
 }
 
 // It's 9:00am, the morning after that joke was performed.
@@ -990,21 +880,6 @@ test "the act and the paper mark the callbacks, and no other jokes" {
   for screen in [notes, player.perform()] {
     jokes = screen.lines().filter(line => line.contains(" + ") and line[1] == '.')
     expect jokes.map(line => line.contains("(callback)")) == [true, false, true]
-  }
-}
-
-// Asks for news, or else goes toward the nearest resident who has some.
-fn Player.chase_news(edit self) {
-  edit today = @state.today
-  today.ask() catch _ {
-    here = today.comic else panic("the comic is in the village")
-    sources = people.Resident.all.filter(one => gossip.answer(today.talk, one) is not none)
-    spots = sources.map(one => today.spot_of(one))
-    if spots.is_empty() { return today.wait(1) }
-    next = village.route(here, spot => spots.has(spot))[0]
-    today.walk(
-      village.Direction.all.first_where(way => here.moved(way) == next) else panic("no way")
-    )
   }
 }
 

@@ -1,0 +1,140 @@
+// Plays the game by its keys, and reads its screen. The tests of every screen share these.
+import random
+import extra/term_ui as ui
+import extra/tui { Frame }
+import ./clock
+import ./diary
+import ./game { Game }
+import ./gossip
+import ./people
+import ./screens/map
+import ./view
+import ./village
+
+pub const up = "\x1b[A"
+pub const down = "\x1b[B"
+pub const home = "\x1b[H"
+pub const end = "\x1b[F"
+pub const page_up = "\x1b[5~"
+pub const page_down = "\x1b[6~"
+pub const wheel_up = "\x1b[<64;10;20M"  // over the diary, or the paper
+pub const wheel_down = "\x1b[<65;10;20M"
+pub const escape = "\x1b"
+pub const go_backstage = "nsy"
+
+// Returns the keys that move to this row of the notebook.
+pub fn select(row: Size) -> Text { home + down.repeat(row) }
+
+// A game on a screen of 80 by 24, with no terminal.
+pub data Player { state: Game, session: ui.Session }
+
+pub fn Player.new(number: u64) -> Player {
+  Player { state: Game.new(number), session: ui.Session.new((80, 24)) }
+}
+
+pub fn Player.render(edit self) -> Frame {
+  @session.render((edit provider) => with ui.View = edit provider { view.draw(edit @state) })
+}
+
+// Types these keys, and returns the text on the screen.
+pub fn Player.press(edit self, keys: Str) -> Text {
+  @session.send_keys(keys)
+  @render().text()
+}
+
+pub fn Player.finish_walk(edit self) {
+  while @state.destination is not none {
+    @session.advance(50ms)
+    _ = @press("")
+  }
+}
+
+// Types these keys one at a time, and leaves each walk to finish.
+pub fn Player.play(edit self, keys: Str) -> Text {
+  for key in keys.chars {
+    _ = @press("{key}")
+    @finish_walk()
+  }
+
+  @press("")
+}
+
+// Walks to the place with that sign, and waits there until this time.
+pub fn Player.wait_at(edit self, sign: Str, time: clock.Minute) {
+  _ = @play(sign)
+  while @state.today.now < time { _ = @press(" ") }
+  expect @state.today.now == time
+}
+
+// Follows hunches until the comic knows this many stories.
+pub fn Player.collect(edit self, count: Size) {
+  while @state.stories().size < count {
+    expect not @state.today.is_over()
+    if @state.today.hunches().first() is some(hunch) { _ = @press("{map.key(hunch.story.place)}") }
+    @finish_walk()
+    _ = @press(" ")
+  }
+}
+
+// This asks for stories too, since on a few days hunches alone lead to only three or four.
+pub fn Player.ask_around(edit self, count: Size) {
+  while @state.stories().size < count {
+    expect not @state.today.is_over()
+    if @state.today.hunches().first() is some(hunch) { @state.destination = hunch.story.place }
+    while @state.destination is not none { @state.travel() }
+    @state.today.wait(5)
+    @state.ask()
+  }
+}
+
+// Asks for news, or else goes toward the nearest resident who has some.
+pub fn Player.chase_news(edit self) {
+  edit today = @state.today
+  today.ask() catch _ {
+    here = today.comic else panic("the comic is in the village")
+    sources = people.Resident.all.filter(one => gossip.answer(today.talk, one) is not none)
+    spots = sources.map(one => today.spot_of(one))
+    if spots.is_empty() { return today.wait(1) }
+    next = village.route(here, spot => spots.has(spot))[0]
+    today.walk(
+      village.Direction.all.first_where(way => here.moved(way) == next) else panic("no way")
+    )
+  }
+}
+
+// Returns the keys that pick any story as a setup, and move to another.
+pub fn Player.draft_any(self, edit rng: random.Rng) -> Text {
+  known = @state.stories().size
+  setup = rng.below(known)
+  "{select(setup)}\r{select((setup + 1 + rng.below(known - 1)) % known)}"
+}
+
+pub fn Player.write_any_act(edit self, edit rng: random.Rng) {
+  _ = @press(if @state.today.is_over() { "\r" } else { go_backstage })
+  while @state.routine.jokes.size < 5 { _ = @press("{@draft_any(edit rng)}\r") }
+}
+
+// Goes on with a short act, and returns the paper.
+pub fn Player.perform(edit self) -> Text {
+  _ = @press("sy")
+  while @state.screen is :stage(_) { _ = @press(" ") }
+  @press("")
+}
+
+// Returns the whole diary, including what has scrolled off the screen.
+pub fn Player.diary_lines(self) -> List<Text> {
+  diary.entries(@state.today.talk).map(entry => "{clock.format(entry.time)} {entry.text}")
+}
+
+// Returns those of the wanted words that are on these lines of the screen, in reading order.
+pub fn words_on(screen: Str, from: Size, to: Size, wanted: [Text]) -> List<Text> {
+  rows = screen.lines()[from..to].join("\n")
+  rows.words().map(word => "{word}").filter(word => wanted.has(word))
+}
+
+// Returns each joke's number and title, without the theme or the points that follow it.
+pub fn jokes_on(screen: Str) -> List<Text> {
+  screen.lines()
+    .filter(line => line.contains(" + ") and line[1] == '.')
+    .map(line => "{line.cut('(').0.trim()}")
+}
