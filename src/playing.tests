@@ -8,6 +8,8 @@ import ./game { Game }
 import ./gossip
 import ./people
 import ./screens/map
+import ./show { Show }
+import ./stories { Story }
 import ./view
 import ./village
 
@@ -24,6 +26,12 @@ pub const go_backstage = "nsy"
 
 // Returns the keys that move to this row of the notebook.
 pub fn select(row: Size) -> Text { home + down.repeat(row) }
+
+// Returns the keys that pick a setup in the notebook, and move to a punchline without picking it.
+pub fn draft_joke(setup: Size, punchline: Size) -> Text { "{select(setup)}\r{select(punchline)}" }
+
+// Returns the keys that pair these two rows of the notebook.
+pub fn write_joke(setup: Size, punchline: Size) -> Text { "{draft_joke(setup, punchline)}\r" }
 
 // A game on a screen of 80 by 24, with no terminal.
 pub data Player { state: Game, session: ui.Session }
@@ -66,24 +74,14 @@ pub fn Player.wait_at(edit self, sign: Str, time: clock.Minute) {
   expect @state.today.now == time
 }
 
-// Follows hunches until the comic knows this many stories.
-pub fn Player.collect(edit self, count: Size) {
+// Follows hunches until the comic knows this many stories. On a few days they lead to only three or
+// four, so a test that takes any day has to ask around too.
+pub fn Player.collect(edit self, count: Size, asks_around: Bool = false) {
   while @state.stories().size < count {
     expect not @state.today.is_over()
     if @state.today.hunches().first() is some(hunch) { _ = @press("{map.key(hunch.story.place)}") }
     @finish_walk()
-    _ = @press(" ")
-  }
-}
-
-// This asks for stories too, since on a few days hunches alone lead to only three or four.
-pub fn Player.ask_around(edit self, count: Size) {
-  while @state.stories().size < count {
-    expect not @state.today.is_over()
-    if @state.today.hunches().first() is some(hunch) { @state.destination = hunch.story.place }
-    while @state.destination is not none { @state.travel() }
-    @state.today.wait(5)
-    @state.ask()
+    _ = @press(if asks_around { " a" } else { " " })
   }
 }
 
@@ -106,7 +104,7 @@ pub fn Player.chase_news(edit self) {
 pub fn Player.draft_any(self, edit rng: random.Rng) -> Text {
   known = @state.stories().size
   setup = rng.below(known)
-  "{select(setup)}\r{select((setup + 1 + rng.below(known - 1)) % known)}"
+  draft_joke(setup, (setup + 1 + rng.below(known - 1)) % known)
 }
 
 pub fn Player.write_any_act(edit self, edit rng: random.Rng) {
@@ -114,11 +112,28 @@ pub fn Player.write_any_act(edit self, edit rng: random.Rng) {
   while @state.routine.jokes.size < 5 { _ = @press("{@draft_any(edit rng)}\r") }
 }
 
+// Presses Space through the rest of the show, and returns the paper. A joke has up to three beats.
+pub fn Player.finish_show(edit self) -> Text {
+  for _ in 0..3 * @state.routine.jokes.size { _ = @press(" ") }
+  expect @state.screen is :review(_)
+  @press("")
+}
+
 // Goes on with a short act, and returns the paper.
 pub fn Player.perform(edit self) -> Text {
   _ = @press("sy")
-  while @state.screen is :stage(_) { _ = @press(" ") }
-  @press("")
+  @finish_show()
+}
+
+// Returns the show that the open paper is about.
+pub fn Player.evening(self) -> read Show {
+  :review(evening) = @state.screen else panic("the paper is open")
+  evening
+}
+
+// Returns where this story is in the notebook, and in the list of stories to tell.
+pub fn Player.row_of(self, story: Story) -> Size {
+  @state.stories().find(story) else panic("the comic knows it")
 }
 
 // Returns the whole diary, including what has scrolled off the screen.
@@ -132,9 +147,16 @@ pub fn words_on(screen: Str, from: Size, to: Size, wanted: [Text]) -> List<Text>
   rows.words().map(word => "{word}").filter(word => wanted.has(word))
 }
 
+pub fn line_with(screen: Str, text: Str) -> Text {
+  screen.lines().first_where(line => line.contains(text)) else panic("{text} isn't on the screen")
+}
+
+// Returns the line that each joke has in the act, or that it's under in the paper.
+pub fn joke_lines(screen: Str) -> List<Str> {
+  screen.lines().filter(line => line.contains(" + ") and line[1] == '.')
+}
+
 // Returns each joke's number and title, without the theme or the points that follow it.
 pub fn jokes_on(screen: Str) -> List<Text> {
-  screen.lines()
-    .filter(line => line.contains(" + ") and line[1] == '.')
-    .map(line => "{line.cut('(').0.trim()}")
+  joke_lines(screen).map(line => "{line.cut('(').0.trim()}")
 }

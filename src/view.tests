@@ -10,8 +10,8 @@ import ./patter
 import ./people
 import ./performance
 import ./playing {
-  Player, down, end, escape, go_backstage, home, jokes_on, page_down, page_up, select, up,
-  wheel_down, wheel_up, words_on,
+  Player, draft_joke, write_joke, line_with, joke_lines, down, end, escape, go_backstage, home,
+  jokes_on, page_down, page_up, select, up, wheel_down, wheel_up, words_on,
 }
 import ./reader
 import ./review
@@ -279,8 +279,7 @@ test "a count of ten or more is shown in full on the seating plan" {
   player.collect(1)
   story = player.state.stories()[0]
   while player.state.today.talk.hearings(:resident(:bert), story) < 10 {
-    _ = player.press("0")
-    player.finish_walk()
+    _ = player.play("0")
     _ = player.press(if player.state.today.company().has(:bert) { "t\r" } else { " " })
   }
 
@@ -305,7 +304,7 @@ test "a joke goes from the notebook to the stage, and then into the paper" {
   player.collect(2)
   known = player.state.stories()
   listener = player.state.today.company()[0]
-  opening = player.press("t\rn\r{down}\rsysy")
+  opening = player.press("t\rn{write_joke(0, 1)}sysy")
   expect opening.contains(patter.setup(known[0]).first_bytes(40)) and not opening.contains("HA HA")
   landing = player.press(" ")
   expect landing.contains(patter.punchline(known[1]).first_bytes(40)) and landing.contains("HA HA")
@@ -321,10 +320,10 @@ test "a full act is performed in the seats and the order that the notebook showe
   var player = Player.new(u64(each(1..4)))
   player.collect(4)
   _ = player.press("t\rt\rt\r{go_backstage}")
-  notes = player.press("{select(0)}\r{select(1)}")
+  notes = player.press(draft_joke(0, 1))
   _ = player.press("\r")
   for (setup, punchline) in [(2, 1), (3, 0), (2, 3), (1, 3)] {
-    _ = player.press("{select(setup)}\r{select(punchline)}\r")
+    _ = player.press(write_joke(setup, punchline))
   }
 
   written = player.press("\r")
@@ -343,7 +342,7 @@ test "a full act is performed in the seats and the order that the notebook showe
   expect heard.size == 12 and heard.join(" ") == foretold.join(" ")
 
   player.session.resize((80, 500))
-  page = player.press(" ".repeat(14))
+  page = player.finish_show()
   expect page.contains("Bugle") and jokes_on(page).size == 5 and jokes_on(page) == jokes_on(written)
 }
 
@@ -352,7 +351,7 @@ test "a number drops that joke, and no other" {
   player.collect(4)
   _ = player.press("n")
   for (setup, punchline) in [(0, 1), (2, 1), (3, 0), (2, 3), (1, 3)] {
-    _ = player.press("{select(setup)}\r{select(punchline)}\r")
+    _ = player.press(write_joke(setup, punchline))
   }
 
   at = each(0..5)
@@ -386,12 +385,12 @@ test "the notebook foretells the groans at a story that earlier jokes wear out" 
   var player = Player.new(2)
   player.collect(5)
   _ = player.press("t\r{go_backstage}")
-  for punchline in 1..=3 { _ = player.press("{select(0)}\r{select(punchline)}\r") }
-  foretold = words_on(player.press("{select(0)}\r{select(4)}"), 2, 12, ["laughs", "groans"])
+  for punchline in 1..=3 { _ = player.press(write_joke(0, punchline)) }
+  foretold = words_on(player.press(draft_joke(0, 4)), 2, 12, ["laughs", "groans"])
 
-  _ = player.press("\rsy" + " ".repeat(12))
-  :review(evening) = player.state.screen else panic("the review follows the show")
-  reactions = evening.receptions[3].reactions
+  _ = player.press("\r")
+  _ = player.perform()
+  reactions = player.evening().receptions[3].reactions
   laughs = reactions.count(reaction => reaction is :laughs_first)
   groans = reactions.count(reaction => reaction is :groans(_, _))
   expect groans > laughs
@@ -405,7 +404,7 @@ test "wherever a joke comes in the act, it lands as the notebook foretold" (
 ) {
   set_time_limit(120s)
   var player = Player.new(number), rng = random.new(whims)
-  player.ask_around(5)
+  player.collect(5, asks_around: true)
   player.write_any_act(edit rng)
   player.expect_exact_forecast(edit rng)
 }
@@ -413,10 +412,10 @@ test "wherever a joke comes in the act, it lands as the notebook foretold" (
 test "the forecast is exact on the second night too" (number: u64, whims: u64) {
   set_time_limit(120s)
   var player = Player.new(number), rng = random.new(whims)
-  player.ask_around(5)
+  player.collect(5, asks_around: true)
   player.write_any_act(edit rng)
   _ = player.press("s")
-  while player.state.screen is :stage(_) { player.state.continue_show() }
+  _ = player.finish_show()
   _ = player.press("sy")
   while not player.state.today.is_over() { player.chase_news() }
   expect player.state.is_second_day()
@@ -493,10 +492,10 @@ test "the paper prints each account in full, under its own laugher and joke" {
   var player = Player.new(u64(each(1..4)))
   player.collect(3)
   _ = player.press("t\rt{down}\r{go_backstage}")
-  _ = player.press("{select(0)}\r{select(1)}\r{select(2)}\r{select(0)}\rsy")
+  _ = player.press("{write_joke(0, 1)}{write_joke(2, 0)}")
   player.session.resize((80, 500))
-  page = player.press(" ".repeat(6))
-  :review(evening) = player.state.screen else panic("the review follows the show")
+  page = player.perform()
+  evening = player.evening()
 
   var expected = "", total = 0
   for at, reception in evening.receptions {
@@ -758,7 +757,8 @@ fn after_the_bell() -> Player {
 // The comic pairs those two stories backstage.
 fn short_day_notes() -> Player {
   var player = after_the_bell()
-  expect player.press("{go_backstage}\r{down}\r").contains("1. Gus's handcuffs + Clem's bell")
+  expect player.press("{go_backstage}{write_joke(0, 1)}")
+    .contains("1. Gus's handcuffs + Clem's bell")
   player
 }
 
@@ -808,7 +808,7 @@ test "a joke that was dropped before the show wasn't performed" {
   notes = player.press("syn")
   expect has_row(notes, "Gus's handcuffs", "1 1 2 1 · 1 1 2 1 1 0 ·")
   expect has_row(notes, "Clem's bell", "· · 0 1 · · · · · 0 · ·")
-  expect player.press("\r{down}\r").contains("1. Gus's handcuffs + Clem's bell\n")
+  expect player.press(write_joke(0, 1)).contains("1. Gus's handcuffs + Clem's bell\n")
 }
 
 // Waits out the day, and returns its mishaps.
@@ -848,18 +848,17 @@ test "there's no third night, and the next number is a fresh village" {
 test "last night's joke is refused in either order" {
   var player = after_the_short_day()
   setup = each(0, 1)
-  notes = player.press("n{select(setup)}\r{select(1 - setup)}\r")
+  notes = player.press("n{write_joke(setup, 1 - setup)}")
   expect notes.contains("They heard that one last night.") and notes.contains("0 of 5 jokes")
 }
 
 test "half of last night's joke can open the show, to groans from those who are sick of it" {
   var player = after_the_short_day()
   player.collect(3)
-  expect player.press("{go_backstage}{select(0)}\r{select(2)}\r").contains("1 of 5 jokes")
+  expect player.press("{go_backstage}{write_joke(0, 2)}").contains("1 of 5 jokes")
   _ = player.perform()
-  :review(evening) = player.state.screen else panic("the review follows the show")
   for resident in [people.Resident.clem, people.Resident.hattie] {
-    expect evening.receptions[0].of(resident) is :groans(:handcuffs, _)
+    expect player.evening().receptions[0].of(resident) is :groans(:handcuffs, _)
   }
 }
 
@@ -872,14 +871,13 @@ test "the act and the paper mark the callbacks, and no other jokes" {
     == [true, true, true, false]
   _ = player.press(go_backstage)
   for (setup, punchline) in [(0, 3), (1, 2), (3, 2)] {
-    _ = player.press("{select(setup)}\r{select(punchline)}\r")
+    _ = player.press(write_joke(setup, punchline))
   }
 
   notes = player.press("")
   player.session.resize((80, 500))
   for screen in [notes, player.perform()] {
-    jokes = screen.lines().filter(line => line.contains(" + ") and line[1] == '.')
-    expect jokes.map(line => line.contains("(callback)")) == [true, false, true]
+    expect joke_lines(screen).map(line => line.contains("(callback)")) == [true, false, true]
   }
 }
 
@@ -908,7 +906,7 @@ fn listed_title(story: stories.Story) -> Text {
 fn Player.chosen_row(edit self, title: Str) -> Text {
   frame = @render()
   expect ui.highlighted_text(frame).contains(title.trim())
-  frame.text().lines().first_where(line => line.contains(title)) else panic("it's highlighted")
+  line_with(frame.text(), title)
 }
 
 // Returns what this line has below that heading.
@@ -920,7 +918,7 @@ fn cell_under(headings: Str, heading: Str, line: Str, width: Size) -> Text {
 test "each of 24 stories can be read in the notebook, with the headings and the act in view" {
   var player = with_all_24_stories()
   _ = player.press("n")
-  for setup in 1..=5 { _ = player.press("{select(setup)}\r{select(23)}\r") }
+  for setup in 1..=5 { _ = player.press(write_joke(setup, 23)) }
   act_lines = jokes_on(player.press(select(0)))
   expect act_lines.size == 5
 
@@ -946,8 +944,7 @@ test "each of 24 stories can be chosen to tell, with the headings in view" {
   talk = player.state.today.talk
   for story in player.state.stories() {
     dialog = player.press("")
-    headings =
-      dialog.lines().first_where(line => line.contains("Too much for")) else panic("hidden")
+    headings = line_with(dialog, "Too much for")
     heading = if not talk.knows(:resident(:clem), story) {
       "New to"
     } else if talk.hearings(:resident(:clem), story) < 2 {
@@ -969,19 +966,17 @@ test "the first and the last of 24 stories can each be told, and can be paired" 
   _ = player.press("t{select(row)}\r")
   telling = "5:18pm You tell Clem about {known[row].title}."
   expect player.diary_lines().any(line => line.starts_with(telling))
-  notes = player.press("n{select(row)}\r{select(23 - row)}\r")
+  notes = player.press("n{write_joke(row, 23 - row)}")
   expect notes.contains("1. {known[row].title} + {known[23 - row].title}")
 }
 
 test "the top line has room for the longest joke on the second night" {
   var player = with_all_24_stories()
-  known = player.state.stories()
-  _ = player.press(go_backstage)
-  for story in known.sorted_by(each => each.title.size).last_items(2) {
-    _ = player.press("{select(known.find(story) else panic("it's known"))}\r")
-  }
-
-  top = player.press("sy").lines()[0]
+  longest = player.state.stories()
+    .sorted_by(story => story.title.size)
+    .last_items(2)
+    .map(story => player.row_of(story))
+  top = player.press("{go_backstage}{write_joke(longest[0], longest[1])}sy").lines()[0]
   expect top.starts_with(" 7:00pm, second day ") and top.ends_with("thief · joke 1 of 1")
 }
 
@@ -994,10 +989,7 @@ test "the second paper's stars are for that night alone, and it gives the total"
 }
 
 // Returns what the paper has under the joke with that number.
-fn Player.article(self, number: Size) -> reader.Article {
-  :review(evening) = @state.screen else panic("the paper is open")
-  reader.article(evening, number)
-}
+fn Player.article(self, number: Size) -> reader.Article { reader.article(@evening(), number) }
 
 // These are her own step, Dot's and June's.
 const how_agnes_got_the_bell: List<Text> = [
@@ -1009,7 +1001,7 @@ const how_agnes_got_the_bell: List<Text> = [
 test "the second paper traces a laugh through last night's whisper" {
   var player = after_the_short_day()
   _ = player.play("6aa")
-  notes = player.press("{go_backstage}{select(1)}\r{select(4)}\r")
+  notes = player.press("{go_backstage}{write_joke(1, 4)}")
   expect notes.contains("1. Clem's bell + Bert's swan")
   player.session.resize((80, 500))
   page = player.perform().words().list().join(" ")
@@ -1019,8 +1011,7 @@ test "the second paper traces a laugh through last night's whisper" {
   expect player.article(1).trail("Agnes", "Clem's bell").map(step => step.account)
     == how_agnes_got_the_bell
 
-  :review(evening) = player.state.screen else panic("the review follows the show")
-  points = evening.points()
+  points = player.evening().points()
   expect page.contains(" {points} points tonight · 12 last night · {points + 12} in all")
 }
 
@@ -1059,7 +1050,7 @@ test "the short day's paper gives each laugher just their own steps" {
 test "a story that's in two jokes has its accounts under both" {
   var player = after_the_bell()
   player.wait_at("6", 14 * 60 + 14)
-  _ = player.press("{go_backstage}{select(0)}\r{select(1)}\r{select(1)}\r{select(2)}\r")
+  _ = player.press("{go_backstage}{write_joke(0, 1)}{write_joke(1, 2)}")
   _ = player.perform()
   (first, second) = (player.article(1), player.article(2))
   expect first.lines[0] == "1. Gus's handcuffs + Clem's bell (12 points)"
@@ -1078,14 +1069,13 @@ fn Player.scroll_to(edit self, text: Str) -> Text {
     expect screen != earlier
   }
 
-  screen.lines().first_where(line => line.contains(text)) else panic("it's on the screen")
+  line_with(screen, text)
 }
 
 test "the second paper's accounts are one step each, and keep their days" {
   var player = after_the_short_day()
   player.wait_at("4", 15 * 60 + 43)
-  barrel = player.state.stories().find(:barrel) else panic("the comic has heard of it")
-  _ = player.press("{go_backstage}{select(1)}\r{select(barrel)}\r")
+  _ = player.press("{go_backstage}{write_joke(1, player.row_of(:barrel))}")
   expect player.perform().contains("1. Clem's bell + Bert's barrel (20 points)")
   expect player.article(1).trail("Bert", "Clem's bell").map(step => (step.name, step.account)) == [
     ("Bert", "heard it at the pub (5:59pm) from Ivor"),
@@ -1120,7 +1110,7 @@ test "the longest account fits on one line, between the longest title and the sc
 test "a laugh at a story that the comic spread is traced through the comic" {
   var player = after_the_bell()
   _ = player.play("1")
-  _ = player.press("t{select(0)}\rt{select(1)}\r{go_backstage}{select(0)}\r{select(1)}\r")
+  _ = player.press("t{select(0)}\rt{select(1)}\r{go_backstage}{write_joke(0, 1)}")
   _ = player.perform()
   joke = player.article(1)
   expect joke.trail("Agnes", "Clem's bell").map(step => step.name) == ["Agnes", "you"]
@@ -1240,8 +1230,7 @@ test "the second paper opens at its top, wherever the first was left" {
   var player = partway_down_the_paper()
   _ = player.press("sy")
   player.wait_at("4", 15 * 60 + 43)
-  barrel = player.state.stories().find(:barrel) else panic("the comic has heard of it")
-  _ = player.press("{go_backstage}{select(1)}\r{select(barrel)}\r")
+  _ = player.press("{go_backstage}{write_joke(1, player.row_of(:barrel))}")
   expect player.perform()
     .lines()[5]
     .starts_with("1. Clem's bell + Bert's barrel (20 points) (callback)")
@@ -1277,11 +1266,10 @@ test "either paper reads the same, however often it's covered, and from any line
   size = each((80, 24), (110, 31))
   player.session.resize(size)
   for night in 1..=2 {
-    player.ask_around(5 * night)
+    player.collect(5 * night, asks_around: true)
     player.write_any_act(edit rng)
     _ = player.press("s")
-    while player.state.screen is :stage(_) { _ = player.press(" ") }
-    expect player.press("").lines()[5].starts_with("1. ")
+    expect player.finish_show().lines()[5].starts_with("1. ")
 
     // The twin scrolls in the same way, and is never interrupted.
     var twin = Player { state: player.state, session: ui.Session.new(size) }
@@ -1307,9 +1295,9 @@ test "keys that arrive all at once don't scroll the paper behind the help" {
 test "a new paper opens at its top, even if every key since the last one arrives at once" {
   var player = after_the_bell()
   player.wait_at("6", 14 * 60 + 14)
-  _ = player.press("{go_backstage}{select(0)}\r{select(1)}\r")
+  _ = player.press("{go_backstage}{write_joke(0, 1)}")
   expect player.perform() != player.press(page_down)
-  page = player.press("sy{go_backstage}{select(1)}\r{select(2)}\rsy   ")
+  page = player.press("sy{go_backstage}{write_joke(1, 2)}sy   ")
   expect page.lines()[5].starts_with("1. Clem's bell + Ezra's scream")
 }
 
@@ -1317,7 +1305,7 @@ test "a score of -1 is one point, on stage and in the paper" {
   var player = after_the_bell()
   _ = player.play("1")
   expect player.press("t{select(0)}\rt{select(0)}\r").contains("Muttering, 10:38am")
-  verdict = player.press("{go_backstage}{select(0)}\r{select(1)}\rsy  ")
+  verdict = player.press("{go_backstage}{write_joke(0, 1)}sy  ")
   expect verdict.contains("1 laughed at once, 3 after a whisper, and 3 groaned.")
   expect verdict.contains(" -1 point\n")
 
