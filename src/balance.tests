@@ -2,6 +2,7 @@
 import random
 import ./act { Joke }
 import ./day { Day }
+import ./fixtures
 import ./gossip
 import ./hall { Seating }
 import ./model
@@ -10,7 +11,7 @@ import ./reader
 import ./review
 import ./show { Show }
 import ./stories { Story }
-import ./village { Direction, Place, Spot }
+import ./village { Spot }
 
 type Style =
   | idler     // stays where they are all day
@@ -20,13 +21,6 @@ type Style =
 
 // How many stories a spreader works on.
 const repertoire = 9
-
-fn Day.here(self) -> Spot { @comic else panic("these players never go backstage") }
-
-fn step_toward(edit today: Day, goal: Spot) {
-  next = village.route(today.here(), spot => spot == goal).first() else return today.wait(1)
-  today.walk(Direction.all.first_where(way => today.here().moved(way) == next) else panic("no way"))
-}
 
 // Counts those who'd learn the story, less those who'd only hear it again.
 fn worth_telling(today: Day, story: Story, company: [Resident]) -> Int {
@@ -51,12 +45,15 @@ fn take_turn(edit today: Day, style: Style) {
     }
   }
 
-  today.ask() catch _ { step_toward(edit today, destination(today, style)) }
+  today.ask() catch _ {
+    fixtures.step_toward(edit today, [destination(today, style)])
+  }
 }
 
 // Heads for whoever has the most to tell or to learn, for the length of the walk.
 fn destination(today: Day, style: Style) -> Spot {
   known = today.talk.stories_of(:comic)
+  here = fixtures.where_comic_is(today)
   spots = Resident.all.map(resident => today.spot_of(resident))
   spots.max_by(spot => {
     company = today.residents_near(spot)
@@ -68,7 +65,7 @@ fn destination(today: Day, style: Style) -> Spot {
         .sum()
     }
 
-    worth * 100 / (10 + (spot.x - today.here().x).abs() + (spot.y - today.here().y).abs())
+    worth * 100 / (10 + (spot.x - here.x).abs() + (spot.y - here.y).abs())
   }) else panic("there are residents")
 }
 

@@ -63,7 +63,8 @@ pub fn Game.travel(edit self) {
   claim @has_kept(old self, new_events: Hearsay.record.calls.size)
 
   place = @destination else return
-  if @today.comic is some(here) and village.first_step(here, place) is some(direction) {
+  if @today.comic is some(here)
+      and village.first_step(here, spot => place.has(spot)) is some(direction) {
     @today.walk(direction)
   }
 

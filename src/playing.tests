@@ -4,6 +4,7 @@ import extra/term_ui as ui
 import extra/tui { Frame }
 import ./clock
 import ./diary
+import ./fixtures
 import ./game { Game }
 import ./gossip
 import ./people
@@ -11,7 +12,6 @@ import ./screens/map
 import ./show { Show }
 import ./stories { Story }
 import ./view
-import ./village
 
 pub const up = "\x1b[A"
 pub const down = "\x1b[B"
@@ -89,14 +89,8 @@ pub fn Player.collect(edit self, count: Size, asks_around: Bool = false) {
 pub fn Player.chase_news(edit self) {
   edit today = @state.today
   today.ask() catch _ {
-    here = today.comic else panic("the comic is in the village")
     sources = people.Resident.all.filter(one => gossip.answer(today.talk, one) is not none)
-    spots = sources.map(one => today.spot_of(one))
-    if spots.is_empty() { return today.wait(1) }
-    next = village.route(here, spot => spots.has(spot))[0]
-    today.walk(
-      village.Direction.all.first_where(way => here.moved(way) == next) else panic("no way")
-    )
+    fixtures.step_toward(edit today, sources.map(one => today.spot_of(one)))
   }
 }
 
@@ -159,4 +153,9 @@ pub fn joke_lines(screen: Str) -> List<Str> {
 // Returns each joke's number and title, without the theme or the points that follow it.
 pub fn jokes_on(screen: Str) -> List<Text> {
   joke_lines(screen).map(line => "{line.cut('(').0.trim()}")
+}
+
+// Returns a score as it should read. The game has its own function for this, which this checks.
+pub fn expected_score(points: Int) -> Text {
+  if points.abs() == 1 { "{points} point" } else { "{points} points" }
 }

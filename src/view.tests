@@ -10,8 +10,8 @@ import ./patter
 import ./people
 import ./performance
 import ./playing {
-  Player, draft_joke, write_joke, line_with, joke_lines, down, end, escape, go_backstage, home,
-  jokes_on, page_down, page_up, select, up, wheel_down, wheel_up, words_on,
+  Player, expected_score, draft_joke, write_joke, line_with, joke_lines, down, end, escape,
+  go_backstage, home, jokes_on, page_down, page_up, select, up, wheel_down, wheel_up, words_on,
 }
 import ./reader
 import ./review
@@ -259,18 +259,20 @@ test "an answer carries from whoever gives it, so someone within earshot can mis
   expect not player.state.today.talk.knows(:resident(:ivor), :duckling)
 }
 
+// Returns what the notebook should show for this story, in the order of `Resident.all`.
+fn Player.expected_counts(self, story: stories.Story) -> List<Text> {
+  talk = @state.today.talk
+  fixtures.persons(people.Resident.all).map(person => {
+    if talk.knows(person, story) { "{talk.hearings(person, story)}" } else { "·" }
+  })
+}
+
 test "the notebook shows each resident's count of hearings" {
   var player = Player.new(1)
   player.collect(1)
   screen = player.press("t\rt\rn")
-  talk = player.state.today.talk
   for story in player.state.stories() {
-    counts = people.everyone[..12].map(person => {
-      if talk.knows(person, story) { "{talk.hearings(person, story)}" } else { "·" }
-    })
-
-    expect screen.lines()
-      .any(line => line.contains(story.title) and line.contains(counts.join(" ")))
+    expect has_row(screen, story.title, player.expected_counts(story).join(" "))
   }
 }
 
@@ -372,12 +374,11 @@ test "the seating plan has each resident's count for the selected story" {
   player.collect(4)
   row = each(0..4)
   notes = player.press("{go_backstage}{select(row)}").lines()
-  (talk, story) = (player.state.today.talk, player.state.stories()[row])
+  expected = player.expected_counts(player.state.stories()[row])
   for resident in people.Resident.all {
-    (person, seat) = (people.Person.resident(resident), player.state.seating.seat_of(resident))
+    seat = player.state.seating.seat_of(resident)
     counts = notes[4 + seat.row * 3].words().list()
-    expect counts.last_items(4)[seat.column]
-      == if talk.knows(person, story) { "{talk.hearings(person, story)}" } else { "·" }
+    expect counts.last_items(4)[seat.column] == expected[Int(resident)]
   }
 }
 
@@ -465,21 +466,26 @@ test "the notebook foretells who has half of a joke" {
   }
 }
 
-test "the stage shows which way each whisper goes, and counts the reactions" {
-  // Bert is in front of Flo, Ezra and Gus are on either side, and June is behind.
+// A joke is about to be told, and only Flo knows both halves. Bert is in front of her, Ezra and Gus
+// are on either side, and June is behind.
+fn before_flos_laugh(know_setup: [people.Resident], are_sick: [people.Resident]) -> Player {
+  flo = people.Person.resident(:flo)
   var talk = Hearsay.new()
-  talk.record(fixtures.event(:swan, :sight, fixtures.persons([:flo, :bert, :gus])))
-  talk.record(fixtures.event(:wig, :sight, fixtures.persons([:flo])))
-  weary = fixtures.persons([:dot, :kit, :len])
+  talk.record(fixtures.event(:swan, :sight, [flo] + fixtures.persons(know_setup)))
+  talk.record(fixtures.event(:wig, :sight, [flo]))
   for _ in 0..3 {
-    talk.record(fixtures.event(:wig, :told(:resident(:flo)), weary))
+    talk.record(fixtures.event(:wig, :told(flo), fixtures.persons(are_sick)))
   }
 
   joke = act.Joke { setup: :swan, punchline: :wig }
   live = performance.start(Show.new(talk, Seating.new()), [joke]) else panic("there's a joke")
-
   var player = Player.new(1)
   player.state.screen = :stage(live)
+  player
+}
+
+test "the stage shows which way each whisper goes, and counts the reactions" {
+  var player = before_flos_laugh(know_setup: [:bert, :gus], are_sick: [:dot, :kit, :len])
   expect not player.press(" ").contains("psst")
   screen = player.press(" ")
   arrows: List<Text> = ["↑psst", "←psst", "psst→", "↓psst"]
@@ -500,7 +506,7 @@ test "the paper prints each account in full, under its own laugher and joke" {
   var expected = "", total = 0
   for at, reception in evening.receptions {
     total += reception.points()
-    points = reception.points().with_noun("point", "points")
+    points = expected_score(reception.points())
     expected.add("{at + 1}. {reception.joke.title()} ({points}) ")
     mentions = review.mentions(evening, at)
     for mention in mentions.sorted_by(each => not reception.of(each.resident).is_laugh()) {
@@ -518,7 +524,7 @@ test "the paper prints each account in full, under its own laugher and joke" {
   expect page.words().list().join(" ").contains(expected)
   reader.expect_traced(evening)
   rating = page.lines()[3]
-  expect rating.count("★") == review.stars(total) and rating.contains(" {total} point")
+  expect rating.count("★") == review.stars(total) and rating.ends_with(" {expected_score(total)}")
 }
 
 test "an empty act gets a review too" {
@@ -922,13 +928,9 @@ test "each of 24 stories can be read in the notebook, with the headings and the 
   act_lines = jokes_on(player.press(select(0)))
   expect act_lines.size == 5
 
-  talk = player.state.today.talk
   for story in player.state.stories() {
     notes = player.press("")
-    counts = people.everyone[..12].map(person => {
-      if talk.knows(person, story) { "{talk.hearings(person, story)}" } else { "·" }
-    })
-
+    counts = player.expected_counts(story)
     row = player.chosen_row(listed_title(story))
     expect cell_under(notes.lines()[1], "A B C D E F G H I J K L", row, 23) == counts.join(" ")
     expect notes.contains(stories.account(story)) and notes.contains("* is yesterday's.")
@@ -1329,25 +1331,12 @@ fn scores_on(screen: Str) -> List<Text> {
 
 test "wherever a score has its noun, that's singular just for 1 and -1" {
   // Flo laughs first, and explains the joke to some of her neighbors, while others groan.
-  helped = fixtures.persons([:bert, :ezra, :gus, :june])[..each(0..=4)]
-  weary = fixtures.persons([:dot, :kit, :len])[..each(0..=3)]
-  var talk = Hearsay.new()
-  talk.record(fixtures.event(:swan, :sight, fixtures.persons([:flo]) + helped))
-  talk.record(fixtures.event(:wig, :sight, fixtures.persons([:flo])))
-  for _ in 0..3 {
-    talk.record(fixtures.event(:wig, :told(:resident(:flo)), weary))
-  }
-
-  joke = act.Joke { setup: :swan, punchline: :wig }
-  live = performance.start(Show.new(talk, Seating.new()), [joke]) else panic("there's a joke")
-
-  var player = Player.new(1), scores = List<Text>()
-  player.state.screen = :stage(live)
+  helped = [people.Resident.bert, :ezra, :gus, :june][..each(0..=4)]
+  weary = [people.Resident.dot, :kit, :len][..each(0..=3)]
+  var player = before_flos_laugh(know_setup: helped, are_sick: weary), scores = List<Text>()
   player.state.last_night_points = each(none, some(-1))
   while player.state.screen is :stage(_) { scores.append(scores_on(player.press(" "))) }
 
   // It's on stage, beside the stars, and in the joke's heading.
-  points = 2 + helped.size - 2 * weary.size
-  expect scores
-    == List.filled(3, if points.abs() == 1 { "{points} point" } else { "{points} points" })
+  expect scores == List.filled(3, expected_score(2 + helped.size - 2 * weary.size))
 }

@@ -131,9 +131,9 @@ pub fn route(start: Spot, is_goal: fn(Spot) -> Bool) -> Deque<Spot> {
   steps
 }
 
-// Returns which way to go to reach a place, or none if `start` is already there.
-pub fn first_step(start: Spot, place: Place) -> Direction? {
-  next = try route(start, spot => place.has(spot)).first()
+// Returns which way to go to reach the nearest goal, or none if `start` is one.
+pub fn first_step(start: Spot, is_goal: fn(Spot) -> Bool) -> Direction? {
+  next = try route(start, is_goal).first()
   Direction.all.first_where(direction => start.moved(direction) == next) else {
     panic("a route goes a pace at a time")
   }
