@@ -1,17 +1,17 @@
 // Plays the game by its keys, and reads its screen. The tests of every screen share these.
 import random
 import extra/term_ui as ui
-import extra/tui { Frame }
+import extra/tui { Color, Frame }
 import ./clock
 import ./diary
 import ./fixtures
 import ./game { Game }
 import ./gossip
-import ./people
-import ./screens/map
+import ./people { Resident }
 import ./show { Show }
 import ./stories { Story }
 import ./view
+import ./screens/map
 
 pub const up = "\x1b[A"
 pub const down = "\x1b[B"
@@ -23,6 +23,9 @@ pub const wheel_up = "\x1b[<64;10;20M"  // over the diary, or the paper
 pub const wheel_down = "\x1b[<65;10;20M"
 pub const escape = "\x1b"
 pub const go_backstage = "nsy"
+
+// The background of what the comic can see and hear.
+pub const lit = Color.numbered(58)
 
 // Returns the keys that move to this row of the notebook.
 pub fn select(row: Size) -> Text { home + down.repeat(row) }
@@ -89,7 +92,7 @@ pub fn Player.collect(edit self, count: Size, asks_around: Bool = false) {
 pub fn Player.chase_news(edit self) {
   edit today = @state.today
   today.ask() catch _ {
-    sources = people.Resident.all.filter(one => gossip.answer(today.talk, one) is not none)
+    sources = Resident.all.filter(one => gossip.answer(today.talk, one) is not none)
     fixtures.step_toward(edit today, sources.map(one => today.spot_of(one)))
   }
 }
@@ -135,6 +138,13 @@ pub fn Player.diary_lines(self) -> List<Text> {
   diary.entries(@state.today.talk).map(entry => "{clock.format(entry.time)} {entry.text}")
 }
 
+// Returns the row that the screen highlights, which has this title.
+pub fn Player.chosen_row(edit self, title: Str) -> Text {
+  frame = @render()
+  expect ui.highlighted_text(frame).contains(title.trim())
+  line_with(frame.text(), title)
+}
+
 // Returns those of the wanted words that are on these lines of the screen, in reading order.
 pub fn words_on(screen: Str, from: Size, to: Size, wanted: [Text]) -> List<Text> {
   rows = screen.lines()[from..to].join("\n")
@@ -143,6 +153,12 @@ pub fn words_on(screen: Str, from: Size, to: Size, wanted: [Text]) -> List<Text>
 
 pub fn line_with(screen: Str, text: Str) -> Text {
   screen.lines().first_where(line => line.contains(text)) else panic("{text} isn't on the screen")
+}
+
+// Returns what this line has below that heading.
+pub fn cell_under(headings: Str, heading: Str, line: Str, width: Size) -> Text {
+  left = headings.cut_text(heading).0.char_count()
+  line.char_list()[left..left + width].map(c => "{c}").join("")
 }
 
 // Returns the line that each joke has in the act, or that it's under in the paper.

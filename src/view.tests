@@ -1,32 +1,34 @@
 import colors { ColorSupport }
 import random
 import extra/tui { Color, Frame }
-import ./day
+import ./act { Joke }
 import ./diary
 import ./fixtures
 import ./hall { Seating }
 import ./hearsay { Hearsay }
 import ./patter
-import ./people
-import ./performance
+import ./people { Resident }
 import ./playing {
-  Player, expected_score, draft_joke, write_joke, line_with, joke_lines, down, end, escape,
-  go_backstage, home, jokes_on, page_down, page_up, select, up, wheel_down, wheel_up, words_on,
+  Player, cell_under, down, draft_joke, end, escape, expected_score, go_backstage, home, joke_lines,
+  jokes_on, line_with, lit, page_down, page_up, select, up, wheel_down, wheel_up, words_on,
+  write_joke,
 }
 import ./reader
 import ./review
+import ./scenes {
+  after_the_bell, after_the_handcuffs, after_the_short_day, before_flos_laugh, listed_title,
+  short_day_notes, visitor, with_all_24_stories,
+}
 import ./show { Show }
-import ./stories
+import ./stories { Story }
+import ./village { Place }
 import ./screens/map
-
-// The background of what the comic can see and hear.
-const lit = Color.numbered(58)
 
 test "the map has the comic and a numbered sign for each place" {
   var player = Player.new(1)
   screen = player.press("")
   expect screen.contains("@") and screen.contains("1 bakery") and screen.contains("0 pub")
-  expect village.Place.all.all(place => screen.contains(place.label.cut(' ').0))
+  expect Place.all.all(place => screen.contains(place.label.cut(' ').0))
 }
 
 // Returns the background that a terminal with these colors shows for this one.
@@ -45,13 +47,13 @@ fn is_red(color: Color) -> Bool {
   }
 }
 
-type Sign { place: village.Place, text: Text, left: Size, row: Size }
+type Sign { place: Place, text: Text, left: Size, row: Size }
 
 // Passers-by can hide part of a sign, so this finds each one on the day's first screen.
 fn signs() -> List<Sign> {
   var newcomer = Player.new(0)
   opening = newcomer.press("")
-  village.Place.all.map(place => {
+  Place.all.map(place => {
     text = "{map.key(place)} {place.label.cut(' ').0}"
     row = opening.lines().find_where(line => line.contains(text))
       else panic("each place has a sign")
@@ -59,7 +61,7 @@ fn signs() -> List<Sign> {
   })
 }
 
-fn red_signs(frame: Frame, support: ColorSupport) -> List<village.Place> {
+fn red_signs(frame: Frame, support: ColorSupport) -> List<Place> {
   rows = frame.runs()
   signs().filter_map(sign => {
     cells = rows[sign.row].flat_map(run => run.text.char_list().map(c => (c, run.style.background)))
@@ -89,7 +91,7 @@ test "on any color terminal, a sign is red just when a mishap is coming there" (
   frame = player.render()
   player.state.today.wait(30)
   sights = player.state.today.talk.events.filter(event => event.source is :sight)
-  troubled = village.Place.all.filter(place => {
+  troubled = Place.all.filter(place => {
     sights.any(event => event.time > time and place.has(event.spot))
   })
 
@@ -154,7 +156,7 @@ test "on any color terminal, every mark on the map shows, and only a troubled si
 
   // At seven, a dialog covers the map.
   while player.state.today.now < clock.showtime - 1 {
-    if player.state.destination is none { player.state.destination = rng.choice(village.Place.all) }
+    if player.state.destination is none { player.state.destination = rng.choice(Place.all) }
     player.state.travel()
     hunches = player.state.today.hunches()
     troubled = all_signs.filter(sign => hunches.any(hunch => hunch.story.place == sign.place))
@@ -260,9 +262,9 @@ test "an answer carries from whoever gives it, so someone within earshot can mis
 }
 
 // Returns what the notebook should show for this story, in the order of `Resident.all`.
-fn Player.expected_counts(self, story: stories.Story) -> List<Text> {
+fn Player.expected_counts(self, story: Story) -> List<Text> {
   talk = @state.today.talk
-  fixtures.persons(people.Resident.all).map(person => {
+  fixtures.persons(Resident.all).map(person => {
     if talk.knows(person, story) { "{talk.hearings(person, story)}" } else { "·" }
   })
 }
@@ -331,7 +333,7 @@ test "a full act is performed in the seats and the order that the notebook showe
   written = player.press("\r")
   expect written.contains("The act is full.")
 
-  names = people.Resident.all.map(resident => "{resident.label}")
+  names = Resident.all.map(resident => "{resident.label}")
   seats = words_on(notes, 2, 12, names)
   expect seats.size == 12 and words_on(player.press("s"), 7, 19, names) == seats
 
@@ -375,7 +377,7 @@ test "the seating plan has each resident's count for the selected story" {
   row = each(0..4)
   notes = player.press("{go_backstage}{select(row)}").lines()
   expected = player.expected_counts(player.state.stories()[row])
-  for resident in people.Resident.all {
+  for resident in Resident.all {
     seat = player.state.seating.seat_of(resident)
     counts = notes[4 + seat.row * 3].words().list()
     expect counts.last_items(4)[seat.column] == expected[Int(resident)]
@@ -441,7 +443,7 @@ fn Player.expect_exact_forecast(edit self, edit rng: random.Rng) {
   :stage(after) = @state.screen else panic("the joke has just been told")
 
   foretold = words_on(notes, 2, 12, ["laughs", "groans", "half", "blank"])
-  for resident in people.Resident.all {
+  for resident in Resident.all {
     knew_half =
       before.joke().halves().any(half => before.evening.talk.knows(:resident(resident), half))
     seat = after.evening.seating.seat_of(resident)
@@ -458,30 +460,12 @@ test "the notebook foretells who has half of a joke" {
   player.collect(4)
   notes = player.press("n\r{down}")
   halves = player.state.stories()[..2]
-  for resident in people.Resident.all {
+  for resident in Resident.all {
     known = halves.count(half => player.state.today.talk.knows(:resident(resident), half))
     seat = player.state.seating.seat_of(resident)
     outlooks: List<Text> = ["blank", "half", "laughs"]
     expect words_on(notes, 2, 12, outlooks)[seat.row * 4 + seat.column] == outlooks[known]
   }
-}
-
-// A joke is about to be told, and only Flo knows both halves. Bert is in front of her, Ezra and Gus
-// are on either side, and June is behind.
-fn before_flos_laugh(know_setup: [people.Resident], are_sick: [people.Resident]) -> Player {
-  flo = people.Person.resident(:flo)
-  var talk = Hearsay.new()
-  talk.record(fixtures.event(:swan, :sight, [flo] + fixtures.persons(know_setup)))
-  talk.record(fixtures.event(:wig, :sight, [flo]))
-  for _ in 0..3 {
-    talk.record(fixtures.event(:wig, :told(flo), fixtures.persons(are_sick)))
-  }
-
-  joke = act.Joke { setup: :swan, punchline: :wig }
-  live = performance.start(Show.new(talk, Seating.new()), [joke]) else panic("there's a joke")
-  var player = Player.new(1)
-  player.state.screen = :stage(live)
-  player
 }
 
 test "the stage shows which way each whisper goes, and counts the reactions" {
@@ -599,13 +583,6 @@ test "backstage is out of sight and earshot of the hall" {
   expect player.diary_lines().has("1:33pm A commotion at the hall. Someone must have seen it.")
 }
 
-// It's 9:37am on day 7, and the comic is on the green, having seen Gus's handcuffs.
-fn after_the_handcuffs() -> Player {
-  var player = Player.new(7)
-  expect player.play("   6    ").contains("9:37am")
-  player
-}
-
 test "the comic has just the story that they took backstage" {
   var player = after_the_handcuffs()
   _ = player.press(go_backstage)
@@ -646,24 +623,9 @@ test "a comic who is called backstage at seven leaves the village, even in mid-s
   expect shows_no_comic(player.uncover_map())
 }
 
-// The comic walks to a place, and is there or on the way at this time.
-fn visitor(number: u64, place: village.Place, time: clock.Minute) -> Player {
-  var player = Player.new(number)
-  player.state.destination = place
-  while player.state.today.now < time {
-    if player.state.destination is none {
-      player.state.today.wait(1)
-    } else {
-      player.state.travel()
-    }
-  }
-
-  player
-}
-
 test "whenever and wherever the comic leaves, the village carries on without them" (
   number: u64,
-  place: village.Place,
+  place: Place,
   time: clock.Minute,
 ) {
   var player = visitor(number, place, time)
@@ -680,7 +642,7 @@ test "whenever and wherever the comic leaves, the village carries on without the
 
   // The routines and mishaps are those of a day when the comic stays, and each mishap is missed.
   stayed = visitor(number, place, clock.showtime).state.today
-  expect people.Resident.all.all(one => player.state.today.spot_of(one) == stayed.spot_of(one))
+  expect Resident.all.all(one => player.state.today.spot_of(one) == stayed.spot_of(one))
   missed = stayed.talk.events[before..].filter(event => event.source is :sight).map(event => {
     (event.time, "A commotion {event.spot.whereabouts()}. Someone must have seen it.")
   })
@@ -750,30 +712,6 @@ test "bursts of keys, clicks and resizes don't panic, and lead to the show only 
     _ = player.render()
     if player.state.screen is :stage(_) | :review(_) { expect player.state.today.comic is none }
   }
-}
-
-// It's 10:07am on day 7, and the comic has seen Gus's handcuffs and Clem's bell.
-fn after_the_bell() -> Player {
-  var player = Player.new(7)
-  player.wait_at("6", 9 * 60 + 32)
-  player.wait_at("2", 10 * 60 + 7)
-  player
-}
-
-// The comic pairs those two stories backstage.
-fn short_day_notes() -> Player {
-  var player = after_the_bell()
-  expect player.press("{go_backstage}{write_joke(0, 1)}")
-    .contains("1. Gus's handcuffs + Clem's bell")
-  player
-}
-
-// It's 9:00am, the morning after that joke was performed.
-fn after_the_short_day() -> Player {
-  var player = short_day_notes()
-  expect player.perform().contains(" 12 points")
-  _ = player.press("sy")
-  player
 }
 
 fn has_row(notes: Str, title: Str, counts: Str) -> Bool {
@@ -863,7 +801,7 @@ test "half of last night's joke can open the show, to groans from those who are 
   player.collect(3)
   expect player.press("{go_backstage}{write_joke(0, 2)}").contains("1 of 5 jokes")
   _ = player.perform()
-  for resident in [people.Resident.clem, people.Resident.hattie] {
+  for resident in [Resident.clem, Resident.hattie] {
     expect player.evening().receptions[0].of(resident) is :groans(:handcuffs, _)
   }
 }
@@ -885,40 +823,6 @@ test "the act and the paper mark the callbacks, and no other jokes" {
   for screen in [notes, player.perform()] {
     expect joke_lines(screen).map(line => line.contains("(callback)")) == [true, false, true]
   }
-}
-
-// It's late on the second day, and the comic has company, and time to tell two stories.
-fn with_all_24_stories() -> Player {
-  var player = Player.new(7)
-  while not player.state.today.is_over() { player.chase_news() }
-  _ = player.press("\rsysy")
-  while player.state.stories().size < 24 {
-    expect not player.state.today.is_over()
-    player.chase_news()
-  }
-
-  player
-}
-
-// Returns a story's title as both lists should show it on the second day of day 7.
-fn listed_title(story: stories.Story) -> Text {
-  var first_day = day.Day.new(7)
-  first_day.go_backstage()
-  is_yesterdays = first_day.talk.events.any(event => event.story == story)
-  "{if is_yesterdays { "*" } else { " " }}{story.title}"
-}
-
-// Returns the row that the screen highlights, which has this title.
-fn Player.chosen_row(edit self, title: Str) -> Text {
-  frame = @render()
-  expect ui.highlighted_text(frame).contains(title.trim())
-  line_with(frame.text(), title)
-}
-
-// Returns what this line has below that heading.
-fn cell_under(headings: Str, heading: Str, line: Str, width: Size) -> Text {
-  left = headings.cut_text(heading).0.char_count()
-  line.char_list()[left..left + width].map(c => "{c}").join("")
 }
 
 test "each of 24 stories can be read in the notebook, with the headings and the act in view" {
@@ -1091,9 +995,9 @@ test "the second paper's accounts are one step each, and keep their days" {
 }
 
 test "the longest account fits on one line, between the longest title and the scroll bar" {
-  longest = stories.Story.all.max_by(story => story.title.size) else panic("there are stories")
+  longest = Story.all.max_by(story => story.title.size) else panic("there are stories")
   teller = people.everyone.max_by(person => person.label().size) else panic("there are people")
-  spots = village.Place.all.flat_map(place => place.spots())
+  spots = Place.all.flat_map(place => place.spots())
   spot = spots.max_by(each => each.whereabouts().size) else panic("there are places")
 
   var talk = Hearsay.new()
@@ -1103,7 +1007,7 @@ test "the longest account fits on one line, between the longest title and the sc
   talk.record(hearsay.Event { ..telling, spot })
   talk.pass_night()
   var evening = Show.new(talk, Seating.new()), player = Player.new(1)
-  evening.perform(act.Joke { setup: longest, punchline: :swan })
+  evening.perform(Joke { setup: longest, punchline: :swan })
   player.state.screen = :review(evening)
   expect player.scroll_to("heard it")
     == "  Gus's tart thief  heard it at the post office (12:00pm yesterday) from Hattie┃"
@@ -1331,8 +1235,8 @@ fn scores_on(screen: Str) -> List<Text> {
 
 test "wherever a score has its noun, that's singular just for 1 and -1" {
   // Flo laughs first, and explains the joke to some of her neighbors, while others groan.
-  helped = [people.Resident.bert, :ezra, :gus, :june][..each(0..=4)]
-  weary = [people.Resident.dot, :kit, :len][..each(0..=3)]
+  helped = [Resident.bert, :ezra, :gus, :june][..each(0..=4)]
+  weary = [Resident.dot, :kit, :len][..each(0..=3)]
   var player = before_flos_laugh(know_setup: helped, are_sick: weary), scores = List<Text>()
   player.state.last_night_points = each(none, some(-1))
   while player.state.screen is :stage(_) { scores.append(scores_on(player.press(" "))) }
