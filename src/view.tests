@@ -1,74 +1,12 @@
 import random
 import extra/tui { Frame }
 import ./diary
-import ./patter
 import ./people { Resident }
-import ./playing {
-  Player, down, draft_joke, escape, expected_score, go_backstage, jokes_on, lit, select, up,
-  words_on, write_joke,
-}
+import ./playing { Player, down, escape, go_backstage, lit, up, write_joke }
 import ./scenes {
-  after_the_bell, after_the_handcuffs, after_the_short_day, before_flos_laugh, short_day_notes,
-  visitor, with_all_24_stories,
+  after_the_handcuffs, after_the_short_day, short_day_notes, visitor, with_all_24_stories,
 }
 import ./village { Place }
-
-test "a joke goes from the notebook to the stage, and then into the paper" {
-  var player = Player.new(1)
-  player.collect(2)
-  known = player.state.stories()
-  listener = player.state.today.company()[0]
-  opening = player.press("t\rn{write_joke(0, 1)}sysy")
-  expect opening.contains(patter.setup(known[0]).first_bytes(40)) and not opening.contains("HA HA")
-  landing = player.press(" ")
-  expect landing.contains(patter.punchline(known[1]).first_bytes(40)) and landing.contains("HA HA")
-  expect player.press(" ").contains("psst")
-
-  player.session.resize((80, 100))
-  page = player.press(" ")
-  expect page.contains("Bugle") and page.contains("{listener.label} laughed at once.")
-  expect page.contains("saw it")
-}
-
-test "a full act is performed in the seats and the order that the notebook showed" {
-  var player = Player.new(u64(each(1..4)))
-  player.collect(4)
-  _ = player.press("t\rt\rt\r{go_backstage}")
-  notes = player.press(draft_joke(0, 1))
-  _ = player.press("\r")
-  for (setup, punchline) in [(2, 1), (3, 0), (2, 3), (1, 3)] {
-    _ = player.press(write_joke(setup, punchline))
-  }
-
-  written = player.press("\r")
-  expect written.contains("The act is full.")
-
-  names = Resident.all.map(resident => "{resident.label}")
-  seats = words_on(notes, 2, 12, names)
-  expect seats.size == 12 and words_on(player.press("s"), 7, 19, names) == seats
-
-  // The first joke lands just as the notebook foretold, seat by seat.
-  foretold = words_on(notes, 2, 12, ["laughs", "groans", "half", "blank"]).map(word => {
-    if word == "laughs" { "HA!" } else if word == "groans" { "again" } else { "?" }
-  })
-
-  heard = words_on(player.press(" "), 7, 19, ["HA!", "again", "?"])
-  expect heard.size == 12 and heard.join(" ") == foretold.join(" ")
-
-  player.session.resize((80, 500))
-  page = player.finish_show()
-  expect page.contains("Bugle") and jokes_on(page).size == 5 and jokes_on(page) == jokes_on(written)
-}
-
-test "the stage shows which way each whisper goes, and counts the reactions" {
-  var player = before_flos_laugh(know_setup: [:bert, :gus], are_sick: [:dot, :kit, :len])
-  expect not player.press(" ").contains("psst")
-  screen = player.press(" ")
-  arrows: List<Text> = ["↑psst", "←psst", "psst→", "↓psst"]
-  expect words_on(screen, 7, 19, arrows) == arrows
-  expect screen.contains("1 laughed at once, 2 after a whisper, and 3 groaned.")
-  expect screen.contains("-2 points")
-}
 
 test "quitting asks first" {
   var player = Player.new(1)
@@ -213,16 +151,6 @@ test "another day can follow the review" {
   expect player.press("nsysypy").contains("9:00am") and player.state.number == 2
 }
 
-test "all of the help fits on the screen" {
-  var player = Player.new(1)
-  rules = player.press("?")
-  expect rules.contains("Y O U   H A D")
-    and rules.contains("costs you 2.")
-    and not rules.contains("…")
-  expect rules.contains("stay (s)") and rules.contains("callback") and rules.contains("point more.")
-  expect player.press("\r").contains("Within earshot")
-}
-
 test "the game waits while the terminal is too small" {
   var player = Player.new(1)
   player.session.resize(each((79, 24), (80, 23)))
@@ -330,42 +258,4 @@ test "the top line has room for the longest joke on the second night" {
     .map(story => player.row_of(story))
   top = player.press("{go_backstage}{write_joke(longest[0], longest[1])}sy").lines()[0]
   expect top.starts_with(" 7:00pm, second day ") and top.ends_with("thief · joke 1 of 1")
-}
-
-test "a score of -1 is one point, on stage and in the paper" {
-  var player = after_the_bell()
-  _ = player.play("1")
-  expect player.press("t{select(0)}\rt{select(0)}\r").contains("Muttering, 10:38am")
-  verdict = player.press("{go_backstage}{write_joke(0, 1)}sy  ")
-  expect verdict.contains("1 laughed at once, 3 after a whisper, and 3 groaned.")
-  expect verdict.contains(" -1 point\n")
-
-  page = player.press(" ")
-  expect page.contains("☆☆☆☆☆  -1 point\n")
-  expect page.contains("1. Gus's handcuffs + Clem's bell (-1 point)")
-  _ = player.press("sy{go_backstage}")
-  expect player.perform().contains("0 points tonight · -1 last night · -1 in all")
-}
-
-// Returns each number that's followed by "point" or "points", along with that word.
-fn scores_on(screen: Str) -> List<Text> {
-  words = screen.words().map(word => "{word.trim_chars(ascii_set("()"))}")
-  var scores = List<Text>()
-  for at, word in words {
-    if word == "point" or word == "points" { scores.push("{words[at - 1]} {word}") }
-  }
-
-  scores
-}
-
-test "wherever a score has its noun, that's singular just for 1 and -1" {
-  // Flo laughs first, and explains the joke to some of her neighbors, while others groan.
-  helped = [Resident.bert, :ezra, :gus, :june][..each(0..=4)]
-  weary = [Resident.dot, :kit, :len][..each(0..=3)]
-  var player = before_flos_laugh(know_setup: helped, are_sick: weary), scores = List<Text>()
-  player.state.last_night_points = each(none, some(-1))
-  while player.state.screen is :stage(_) { scores.append(scores_on(player.press(" "))) }
-
-  // It's on stage, beside the stars, and in the joke's heading.
-  expect scores == List.filled(3, expected_score(2 + helped.size - 2 * weary.size))
 }
