@@ -70,7 +70,7 @@ pub fn Player.play(edit self, keys: Str) -> Text {
   @press("")
 }
 
-// Walks to the place with that sign, and waits there until this time.
+// Walks to the place with that sign, if there is one, and waits until this time.
 pub fn Player.wait_at(edit self, sign: Str, time: clock.Minute) {
   _ = @play(sign)
   while @state.today.now < time { _ = @press(" ") }

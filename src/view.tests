@@ -1,6 +1,42 @@
 import random
-import ./playing { Player, down, escape, go_backstage, up, write_joke }
-import ./scenes { with_all_24_stories }
+import ./playing { Player, down, draft_joke, escape, go_backstage, up, write_joke }
+import ./scenes { after_the_bell, with_all_24_stories }
+
+fn bottom_line(screen: Str) -> Str { screen.lines()[23] }
+
+test "the bottom line lists the keys that work now" {
+  var player = after_the_bell()
+  expect bottom_line(player.press(""))
+    == "←↑↓→ walk  0-9 go to  Space wait  a ask  t tell  n notebook  ? help  q quit"
+  expect bottom_line(player.press("?")) == "Enter play  q quit"
+  expect bottom_line(player.press("\rt"))
+    == "↑↓ choose  Enter tell everyone within earshot  Esc never mind"
+  _ = player.press(escape)
+  expect bottom_line(player.press("n"))
+    == "↑↓ choose  Enter start a joke  1-5 drop one  s showtime  Esc close"
+  expect bottom_line(player.press(draft_joke(0, 1)))
+    == "↑↓ choose  Enter use as the punchline  Esc never mind"
+  expect bottom_line(player.press("\rs")) == "y yes  n no"
+  expect bottom_line(player.press("yn")) == "Enter open the notebook  q quit"
+  expect bottom_line(player.press("\rsy")) == "Space go on  q quit"
+  expect bottom_line(player.finish_show())
+    == "↑↓ scroll  PgUp/PgDn turn the page  s stay another day  p play again  q quit"
+  _ = player.press("sy")
+  player.state.today.wait(600)
+  expect bottom_line(player.press("")) == "Enter go backstage  q quit"
+  expect bottom_line(player.press("\rsy"))
+    == "↑↓ scroll  PgUp/PgDn turn the page  p play again  q quit"
+}
+
+test "the top line has room for the longest joke on the second night" {
+  var player = with_all_24_stories()
+  longest = player.state.stories()
+    .sorted_by(story => story.title.size)
+    .last_items(2)
+    .map(story => player.row_of(story))
+  top = player.press("{go_backstage}{write_joke(longest[0], longest[1])}sy").lines()[0]
+  expect top.starts_with(" 7:00pm, second day ") and top.ends_with("thief · joke 1 of 1")
+}
 
 test "the game waits while the terminal is too small" {
   var player = Player.new(1)
@@ -45,14 +81,4 @@ test "bursts of keys, clicks and resizes don't panic, and lead to the show only 
     _ = player.render()
     if player.state.screen is :stage(_) | :review(_) { expect player.state.today.comic is none }
   }
-}
-
-test "the top line has room for the longest joke on the second night" {
-  var player = with_all_24_stories()
-  longest = player.state.stories()
-    .sorted_by(story => story.title.size)
-    .last_items(2)
-    .map(story => player.row_of(story))
-  top = player.press("{go_backstage}{write_joke(longest[0], longest[1])}sy").lines()[0]
-  expect top.starts_with(" 7:00pm, second day ") and top.ends_with("thief · joke 1 of 1")
 }

@@ -3,7 +3,7 @@ import /src/clock
 import /src/diary
 import /src/people { Resident }
 import /src/playing { Player, escape, go_backstage, lit }
-import /src/scenes { after_the_handcuffs, visitor }
+import /src/scenes { after_the_bell, after_the_handcuffs, visitor }
 import /src/village { Place }
 
 // Makes the screen so tall that a dialog can't hide anyone on the map, and returns its text.
@@ -23,6 +23,17 @@ test "at seven, the comic is called backstage" {
   player.state.today.wait(595)
   expect player.press("  1j").contains("Seven o'clock")
   expect player.press("\r").contains("Your act")
+}
+
+test "at seven, q asks whether to leave, and Esc brings the call back" {
+  var player = after_the_bell()
+  player.wait_at("", clock.showtime)
+  call = player.press("")
+  expect call.contains("Everyone is heading for the hall.")
+  expect player.press("q").contains("Leave the village?")
+  expect player.press(escape) == call and not player.session.has_quit()
+  _ = player.press("qy")
+  expect player.session.has_quit()
 }
 
 test "closing the notebook backstage says so, and Enter opens it again" {

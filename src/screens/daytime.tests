@@ -79,6 +79,20 @@ test "an answer carries from whoever gives it, so someone within earshot can mis
   expect not player.state.today.talk.knows(:resident(:ivor), :duckling)
 }
 
+test "a question that starts before seven gets its answer in full" {
+  var player = after_the_bell()
+  player.wait_at("", 18 * 60 + 57)
+  expect player.press("").contains(" 3 stories")
+  screen = player.press("a")
+  expect screen.contains("Muttering, 7:00pm") and screen.contains(" 4 stories")
+  expect diary_on(screen)
+    .join(" ")
+    .ends_with(
+      "6:57pm Clem tells Dot, Hattie and you: Ivor went to cut a ribbon, and cut his own suspenders. "
+        + "Down it all came."
+    )
+}
+
 test "a diary that was scrolled back shows what a walk and a question bring" {
   var player = with_a_long_diary()
   back = each(page_up, wheel_up)

@@ -4,7 +4,9 @@ import /src/playing {
   Player, cell_under, down, draft_joke, escape, go_backstage, joke_lines, jokes_on, select,
   words_on, write_joke,
 }
-import /src/scenes { after_the_short_day, listed_title, short_day_notes, with_all_24_stories }
+import /src/scenes {
+  after_the_bell, after_the_short_day, listed_title, short_day_notes, with_all_24_stories,
+}
 
 fn has_row(notes: Str, title: Str, counts: Str) -> Bool {
   notes.lines().any(line => line.contains(title) and line.contains(counts))
@@ -138,6 +140,15 @@ test "Esc abandons a half-written joke, and changes nothing else" {
   player.collect(2)
   notes = player.press("n")
   expect player.press("\r") != notes and player.press(escape) == notes
+}
+
+test "n abandons a half-written joke, and only another n closes the notebook" {
+  var player = after_the_bell()
+  outside = player.press("")
+  notes = player.press("n")
+  expect player.press("\r").contains("1. Gus's handcuffs + …")
+  expect player.press("n") == notes
+  expect player.press("n") == outside
 }
 
 test "last night's joke is refused in either order" {

@@ -64,6 +64,12 @@ test "another day can follow the review" {
   expect player.press("nsysypy").contains("9:00am") and player.state.number == 2
 }
 
+test "the number after the largest is 0" {
+  var player = Player.new(u64.max_value())
+  expect player.press("{go_backstage}sy").lines()[0].ends_with("day 18446744073709551615")
+  expect player.press("py{go_backstage}sy").lines()[0].ends_with("day 0")
+}
+
 test "there's no third night, and the next number is a fresh village" {
   var player = after_the_short_day(), newcomer = Player.new(8)
   expect player.press(go_backstage).contains("7:00pm, second day")

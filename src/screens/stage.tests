@@ -1,5 +1,5 @@
 import /src/playing { Player, draft_joke, go_backstage, jokes_on, words_on, write_joke }
-import /src/scenes { before_flos_laugh }
+import /src/scenes { before_flos_laugh, short_day_notes }
 
 test "a joke goes from the notebook to the stage, and then into the paper" {
   var player = Player.new(1)
@@ -56,4 +56,20 @@ test "the stage shows which way each whisper goes, and counts the reactions" {
   expect words_on(screen, 7, 19, arrows) == arrows
   expect screen.contains("1 laughed at once, 2 after a whisper, and 3 groaned.")
   expect screen.contains("-2 points")
+}
+
+// Returns the lines between the rule under the seats and the list of keys.
+fn commentary_on(screen: Str) -> List<Str> {
+  screen.lines()[20..23].map(line => line.trim()).filter(line => not line.is_empty())
+}
+
+test "a joke's points wait for its whispers" {
+  var player = short_day_notes()
+  expect commentary_on(player.press("sy "))
+    == ["A small outbreak of laughter. Heads lean together…"]
+  expect commentary_on(player.press(" ")) == [
+    "A small outbreak of laughter.",
+    "3 laughed at once, 6 after a whisper, and 0 groaned.",
+    "12 points",
+  ]
 }

@@ -1,5 +1,7 @@
 import /src/playing { Player, cell_under, down, escape, line_with, select, write_joke }
-import /src/scenes { after_the_handcuffs, listed_title, with_all_24_stories }
+import /src/scenes {
+  after_the_bell, after_the_handcuffs, after_the_short_day, listed_title, with_all_24_stories,
+}
 
 test "a story that was witnessed can be told, or not" {
   var player = Player.new(1)
@@ -28,6 +30,20 @@ test "the telling dialog warns before a third hearing" {
     expect dialog[1].find_bytes("AB") == column
     _ = player.press("\r")
   }
+}
+
+test "only on the second day is there a mark for yesterday's stories, here and in the notebook" {
+  var first = after_the_bell(), second = after_the_short_day()
+  dialog = first.press("t")
+  expect dialog.contains("│ Gus's handcuffs   CJ") and not dialog.contains("yesterday")
+  _ = first.press(escape)
+  expect line_with(first.press("n"), "only saw it")
+    == "A number counts hearings. 0 only saw it, · doesn't know it, 3+ is sick of it."
+
+  expect second.press("t").contains("│ *Gus's handcuffs")
+  _ = second.press(escape)
+  expect line_with(second.press("n"), "only saw it")
+    == "Hearings: 0 only saw it, · doesn't know it, 3+ is sick of it. * is yesterday's."
 }
 
 test "each of 24 stories can be chosen to tell, with the headings in view" {
