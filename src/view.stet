@@ -1,11 +1,13 @@
 // Chooses the screen, and draws what every screen has: a title bar, and a line that lists its keys.
 import extra/term_ui as ui
-import extra/tui { Run, Style }
+import extra/tui { Style }
 import ./act
 import ./clock
 import ./game { Game }
+import ./screens/backstage
 import ./screens/daytime
 import ./screens/help
+import ./screens/key_guide { KeyGuide }
 import ./screens/notebook
 import ./screens/palette
 import ./screens/paper
@@ -33,8 +35,9 @@ fn draw_game(edit state: Game) {
   })
 
   title_bar(state)
-  ui.column(height: :fill, () => current_screen(edit state))
-  status_line(state)
+  var keys: KeyGuide = []
+  ui.column(height: :fill, () => { keys = current_screen(edit state) })
+  status_line(state, keys)
   if ui.is_pressed(:char('q')) { state.question = :quit }
   if ui.is_pressed(:char('?')) { state.shows_help = not state.shows_help }
   if state.question is some(question) { questions.ask(edit state, question) }
@@ -42,21 +45,20 @@ fn draw_game(edit state: Game) {
 
 fn is_continued() -> Bool { ui.is_pressed(:char(' ')) or ui.is_pressed(:enter) }
 
-fn current_screen(edit state: Game) {
+// Draws the screen and handles its keys, and returns the guide to them.
+fn current_screen(edit state: Game) -> KeyGuide {
   if state.shows_help {
     help.draw()
     paper.keep_place()
     if is_continued() or ui.is_pressed(:escape) { state.shows_help = false }
-    return
+    return [("Enter", "play"), ("q", "quit")]
   }
 
   match state.screen {
     :village => {
       daytime.draw(state)
-      if state.today.comic is none {
-        questions.wait_backstage(edit state)
-      } else if state.today.is_over() {
-        questions.call_backstage(edit state)
+      if state.today.is_over() {
+        backstage.dialog(edit state)
       } else {
         daytime.handle_keys(edit state)
       }
@@ -72,11 +74,11 @@ fn current_screen(edit state: Game) {
     :stage(live) => {
       stage.draw(live)
       if is_continued() { state.continue_show() }
+      [("Space", "go on"), ("q", "quit")]
     }
     :review(evening) => {
       paper.draw(evening, state.last_night_points)
-      if state.can_stay() and ui.is_pressed(:char('s')) { state.question = :stay }
-      if ui.is_pressed(:char('p')) { state.question = :new_day }
+      paper.handle_keys(edit state)
     }
   }
 }
@@ -111,32 +113,7 @@ fn progress(state: Game) -> Text {
   "{collected} · {state.routine.jokes.size} of {act.max_jokes} jokes · show at {clock.format(clock.showtime)}"
 }
 
-// Returns the keys that work now. Each entry is a key, a space and what the key does.
-fn key_guide(state: Game) -> Str {
-  if state.question is not none { return "y yes|n no" }
-  if state.shows_help { return "Enter play|q quit" }
-  match state.screen {
-    :village if state.today.comic is none => "Enter open the notebook|q quit"
-    :village if state.today.is_over() => "Enter go backstage|q quit"
-    :village => "←↑↓→ walk|0-9 go to|Space wait|a ask|t tell|n notebook|? help|q quit"
-    :telling => "↑↓ choose|Enter tell everyone within earshot|Esc never mind"
-    :notebook if state.setup is not none => "↑↓ choose|Enter use as the punchline|Esc never mind"
-    :notebook => "↑↓ choose|Enter start a joke|1-5 drop one|s showtime|Esc close"
-    :stage(_) => "Space go on|q quit"
-    :review(_) if state.can_stay() =>
-      "↑↓ scroll|PgUp/PgDn turn the page|s stay another day|p play again|q quit"
-    :review(_) => "↑↓ scroll|PgUp/PgDn turn the page|p play again|q quit"
-  }
-}
-
-fn status_line(state: Game) {
+fn status_line(state: Game, keys: KeyGuide) {
   if not state.notice.is_empty() { return ui.label(state.notice, style: palette.bad) }
-  var runs = List<Run>()
-  for entry in key_guide(state).split('|') {
-    (key, some(action)) = entry.cut(' ') else panic("each key has a description")
-    runs.push(Run { text: key, style: palette.heading })
-    runs.push(Run { text: " {action}  " })
-  }
-
-  ui.styled_text(runs, wraps: false)
+  key_guide.draw(if state.question is none { keys } else { questions.keys })
 }

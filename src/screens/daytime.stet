@@ -10,6 +10,7 @@ import /src/people { Resident }
 import /src/show
 import /src/stories { Story }
 import /src/village { Direction, Place }
+import ./key_guide { KeyGuide }
 import ./map
 import ./notebook
 import ./palette
@@ -47,7 +48,7 @@ pub fn draw(state: Game) {
   diary_lines(today, if state.is_second_day() { second_morning } else { arrival })
 }
 
-pub fn handle_keys(edit state: Game) {
+pub fn handle_keys(edit state: Game) -> KeyGuide {
   for direction in Direction.all {
     (arrow, letter) = keys(direction)
     if ui.is_pressed(arrow) or ui.is_pressed(:char(letter)) { state.today.walk(direction) }
@@ -62,6 +63,16 @@ pub fn handle_keys(edit state: Game) {
   if ui.is_pressed(:char('a')) { state.ask() }
   if ui.is_pressed(:char('t')) { state.offer_stories() }
   if ui.is_pressed(:char('n')) { state.screen = :notebook }
+  [
+    ("←↑↓→", "walk"),
+    ("0-9", "go to"),
+    ("Space", "wait"),
+    ("a", "ask"),
+    ("t", "tell"),
+    ("n", "notebook"),
+    ("?", "help"),
+    ("q", "quit"),
+  ]
 }
 
 fn hunches(today: Day) {
@@ -121,7 +132,7 @@ const telling_columns = [
   ui.TableColumn { title: "Too much for" },
 ]
 
-pub fn telling_dialog(edit state: Game) {
+pub fn telling_dialog(edit state: Game) -> KeyGuide {
   known = state.stories()
   ui.dialog("tell", "Tell which story?", width: :fixed(66), () => {
     state.cursor = ui.table_list(
@@ -137,6 +148,8 @@ pub fn telling_dialog(edit state: Game) {
     if ui.is_pressed(:enter) { state.tell_selected() }
     if ui.is_pressed(:escape) { state.screen = :village }
   })
+
+  [("↑↓", "choose"), ("Enter", "tell everyone within earshot"), ("Esc", "never mind")]
 }
 
 // What one more telling would do to a listener. These are in the order of the dialog's columns.

@@ -8,6 +8,7 @@ import /src/hearsay { Hearsay }
 import /src/people { Resident }
 import /src/show
 import /src/stories { Story }
+import ./key_guide { KeyGuide }
 import ./palette
 
 const title_width = 19
@@ -36,12 +37,24 @@ pub fn draw(edit state: Game) {
   running_order(state)
 }
 
-pub fn handle_keys(edit state: Game) {
+pub fn handle_keys(edit state: Game) -> KeyGuide {
   if ui.is_pressed(:enter) { state.pick_selected() }
   if ui.is_pressed(:char('s')) { state.request_show() }
   if ui.is_pressed(:escape) or ui.is_pressed(:char('n')) { state.leave_notebook() }
   for at in 0..state.routine.jokes.size {
     if ui.is_pressed(:char(Char("12345"[at]))) { state.routine.remove(at) }
+  }
+
+  if state.setup is none {
+    [
+      ("↑↓", "choose"),
+      ("Enter", "start a joke"),
+      ("1-5", "drop one"),
+      ("s", "showtime"),
+      ("Esc", "close"),
+    ]
+  } else {
+    [("↑↓", "choose"), ("Enter", "use as the punchline"), ("Esc", "never mind")]
   }
 }
 

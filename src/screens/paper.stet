@@ -1,8 +1,10 @@
 // The review, as a page of the local paper.
 import extra/term_ui as ui
+import /src/game { Game }
 import /src/review { Origin }
 import /src/show { Show }
 import /src/village
+import ./key_guide { KeyGuide }
 import ./palette
 
 const scroll_name = "review"
@@ -35,6 +37,17 @@ pub fn draw(evening: Show, last_night_points: Int?) {
       ui.label("")
     }
   })
+}
+
+pub fn handle_keys(edit state: Game) -> KeyGuide {
+  var keys: KeyGuide = [("↑↓", "scroll"), ("PgUp/PgDn", "turn the page")]
+  if state.can_stay() {
+    keys.push(("s", "stay another day"))
+    if ui.is_pressed(:char('s')) { state.question = :stay }
+  }
+
+  if ui.is_pressed(:char('p')) { state.question = :new_day }
+  keys + [("p", "play again"), ("q", "quit")]
 }
 
 // A widget forgets how far it was scrolled as soon as a frame leaves it out. So whatever covers the

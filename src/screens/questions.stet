@@ -1,7 +1,10 @@
 // The dialogs that ask before something that can't be undone.
 import extra/term_ui as ui
 import /src/game { Game, Question }
+import ./key_guide { KeyGuide }
 import ./palette
+
+pub const keys: KeyGuide = [("y", "yes"), ("n", "no")]
 
 table wording(question: Question) -> (Str, Str) {
   :quit      => ("Leave the village?", "The game isn't saved.")
@@ -27,22 +30,5 @@ pub fn ask(edit state: Game, question: Question) {
         :new_day => state = Game.new(state.number +% 1)
       }
     }
-  })
-}
-
-// This waits for Enter, so that a key that's held down at seven doesn't act in the notebook.
-pub fn call_backstage(edit state: Game) {
-  ui.dialog("showtime", "Seven o'clock", () => {
-    ui.text("Everyone is heading for the hall. Press Enter to go backstage and finish your act.")
-    if ui.is_pressed(:enter) { state.go_backstage() }
-    if ui.is_pressed(:char('q')) { state.question = :quit }
-  })
-}
-
-pub fn wait_backstage(edit state: Game) {
-  ui.dialog("backstage", "Seven o'clock", () => {
-    ui.text("You are backstage. Enter opens the notebook.")
-    if ui.is_pressed(:enter) { state.screen = :notebook }
-    if ui.is_pressed(:char('q')) { state.question = :quit }
   })
 }
