@@ -7,33 +7,33 @@ fn seen_it_all() -> Hearsay {
 }
 
 test "a joke is a new pair of different stories that the comic knows" {
-  var routine = Act.new()
+  var act = Act.new()
   talk = seen_it_all()
-  expect routine.add(Hearsay.new(), Joke { setup: :swan, punchline: :wig }) fails :unknown_story
-  expect routine.add(talk, Joke { setup: :swan, punchline: :swan }) fails :same_story
-  routine.add(talk, Joke { setup: :swan, punchline: :wig })
-  expect routine.add(talk, Joke { setup: :wig, punchline: :swan }) fails :repeated
+  expect act.add(Hearsay.new(), Joke { setup: :swan, punchline: :wig }) fails :unknown_story
+  expect act.add(talk, Joke { setup: :swan, punchline: :swan }) fails :same_story
+  act.add(talk, Joke { setup: :swan, punchline: :wig })
+  expect act.add(talk, Joke { setup: :wig, punchline: :swan }) fails :repeated
 }
 
 test "last night's pair is refused in either order, but its halves can be used again" {
-  var routine = Act.new(retired: [Joke { setup: :swan, punchline: :wig }])
+  var act = Act.new(retired: [Joke { setup: :swan, punchline: :wig }])
   talk = seen_it_all()
-  expect routine.add(talk, Joke { setup: :swan, punchline: :wig }) fails :heard_last_night
-  expect routine.add(talk, Joke { setup: :wig, punchline: :swan }) fails :heard_last_night
-  routine.add(talk, Joke { setup: :swan, punchline: :pig })
-  routine.add(talk, Joke { setup: :pig, punchline: :wig })
-  expect routine.jokes.size == 2
+  expect act.add(talk, Joke { setup: :swan, punchline: :wig }) fails :heard_last_night
+  expect act.add(talk, Joke { setup: :wig, punchline: :swan }) fails :heard_last_night
+  act.add(talk, Joke { setup: :swan, punchline: :pig })
+  act.add(talk, Joke { setup: :pig, punchline: :wig })
+  expect act.jokes.size == 2
 }
 
 test "a full act has room again once a joke is dropped" {
-  var routine = Act.new()
+  var act = Act.new()
   talk = seen_it_all()
-  for setup in Story.all[..5] { routine.add(talk, Joke { setup, punchline: :wig }) }
+  for setup in Story.all[..5] { act.add(talk, Joke { setup, punchline: :wig }) }
   closer = Joke { setup: :pig, punchline: :tuba }
-  expect routine.add(talk, closer) fails :full
-  routine.remove(0)
-  routine.add(talk, closer)
-  expect routine.jokes[0].setup == Story.all[1] and routine.jokes[4] == closer
+  expect act.add(talk, closer) fails :full
+  act.remove(0)
+  act.add(talk, closer)
+  expect act.jokes[0].setup == Story.all[1] and act.jokes[4] == closer
 }
 
 expect Joke { setup: :swan, punchline: :pig }.is_neat()

@@ -22,9 +22,9 @@ pub fn entries(talk: Hearsay) -> List<Entry> {
 
 // Returns none for talk that was out of earshot.
 fn narrate(earlier: [Event], event: Event) -> (Tone, Text)? {
-  account = stories.account(event.story)
+  what_happened = stories.what_happened(event.story)
   teller = event.teller() else {
-    if event.involves(:comic) { return (:discovery, "You were there! {account}") }
+    if event.involves(:comic) { return (:discovery, "You were there! {what_happened}") }
     return (:missed, "A commotion {event.spot.whereabouts()}. Someone must have seen it.")
   }
 
@@ -37,7 +37,7 @@ fn narrate(earlier: [Event], event: Event) -> (Tone, Text)? {
   if earlier.any(other => other.reaches(:comic, event.story)) {
     (:ordinary, "{teller.label()} tells {listeners} about {event.story.title}.")
   } else {
-    (:discovery, "{teller.label()} tells {listeners}: {account}")
+    (:discovery, "{teller.label()} tells {listeners}: {what_happened}")
   }
 }
 

@@ -13,13 +13,13 @@ import ./village { Place }
 
 pub type Screen = village | telling | notebook | stage(Performance) | review(Show)
 
-pub type Question = quit | skip_day | short_act | stay | new_day
+pub type Question = quit | wait_backstage | short_act | second_day | new_game
 
 pub data Game {
   number: u64,
   today: Day,
   seating: Seating,
-  routine: Act,
+  act: Act,
   // This is none on the first day.
   last_night_points: Int? = none,
   screen: Screen = :village,
@@ -43,7 +43,7 @@ const second_seats_stream = 3
 
 pub fn Game.new(number: u64) -> Game {
   seating = shuffled_seats(number, first_seats_stream)
-  Game { number, today: Day.new(number), seating, routine: Act.new() }
+  Game { number, today: Day.new(number), seating, act: Act.new() }
 }
 
 fn shuffled_seats(number: u64, stream: Int) -> Seating {
@@ -108,10 +108,10 @@ spec fn Game.has_kept(self, earlier: Game, new_events: Int) -> Bool {
 pub fn Game.pick_selected(edit self) {
   story = @selected() else return
   if @setup.take() is some(setup) {
-    @routine.add(@today.talk, Joke { setup, punchline: story }) catch refusal {
+    @act.add(@today.talk, Joke { setup, punchline: story }) catch refusal {
       @notice = refusal.message
     }
-  } else if @routine.jokes.size == act.max_jokes {
+  } else if @act.jokes.size == act.max_jokes {
     @notice = act.Refusal.full.message
   } else {
     @setup = story
@@ -128,7 +128,7 @@ pub fn Game.go_backstage(edit self) {
 
   // The comic has just the stories and the jokes that they went in with.
   claim every story: Story { @stories().has(story) == (old self).stories().has(story) }
-  claim @routine == old @routine
+  claim @act == old @act
 
   // The spot that they left from can't change the seats, or anything else outside the day.
   claim identical(self, Game { ..old self, today: @today, screen: :notebook })
@@ -138,16 +138,21 @@ pub fn Game.go_backstage(edit self) {
 }
 
 pub fn Game.request_show(edit self) {
-  claim if (old @today).now == clock.showtime and old @routine.jokes.size == 5 {
+  claim if (old @today).now == clock.showtime and old @act.jokes.size == 5 {
     @opens_show_from(old self)
   } else {
-    question: Question = if (old @today).now == clock.showtime { :short_act } else { :skip_day }
+    question: Question = if (old @today).now == clock.showtime {
+      :short_act
+    } else {
+      :wait_backstage
+    }
+
     identical(self, Game { ..old self, question })
   }
 
   if not @today.is_over() {
-    @question = :skip_day
-  } else if @routine.jokes.size < act.max_jokes {
+    @question = :wait_backstage
+  } else if @act.jokes.size < act.max_jokes {
     @question = :short_act
   } else {
     @go_on_stage()
@@ -158,7 +163,7 @@ pub fn Game.go_on_stage(edit self) {
   claim @opens_show_from(old self)
 
   evening = Show.new(@today.talk, @seating)
-  @screen = if performance.start(evening, @routine.jokes) is some(live) {
+  @screen = if performance.start(evening, @act.jokes) is some(live) {
     :stage(live)
   } else {
     :review(evening)
@@ -168,8 +173,8 @@ pub fn Game.go_on_stage(edit self) {
 // Says that the show is about to start, from the record, the seats and the jokes in that notebook.
 spec fn Game.opens_show_from(self, earlier: Game) -> Bool {
   match @screen {
-    :stage(live) => earlier.sets_stage_for(live.evening) and live.jokes == earlier.routine.jokes
-    :review(evening) => earlier.sets_stage_for(evening) and earlier.routine.jokes.is_empty()
+    :stage(live) => earlier.sets_stage_for(live.evening) and live.jokes == earlier.act.jokes
+    :review(evening) => earlier.sets_stage_for(evening) and earlier.act.jokes.is_empty()
     :village | :telling | :notebook => false
   }
 }
@@ -198,20 +203,20 @@ pub fn Game.stay(edit self) {
   require @can_stay()
 
   claim @number == old @number and @is_second_day()
-  claim @today.now == clock.morning and @routine.jokes.is_empty()
+  claim @today.now == clock.morning and @act.jokes.is_empty()
   claim @today.has_the_rest_to_come()
   claim old @screen is :review(evening) and @wakes_after(evening)
 
   // The jokes that can't be told again are just those that were performed.
   claim old @screen is :review(evening)
-    and @routine.retired == evening.receptions.map(reception => reception.joke)
+    and @act.retired == evening.receptions.map(reception => reception.joke)
 
   :review(evening) = @screen else panic("only the paper offers to stay")
   self = Game {
     number: @number,
     today: Day.second(random.stream(@number, second_day_stream), copy evening.talk),
     seating: shuffled_seats(@number, second_seats_stream),
-    routine: Act.new(retired: evening.receptions.map(reception => reception.joke)),
+    act: Act.new(retired: evening.receptions.map(reception => reception.joke)),
     last_night_points: evening.points(),
   }
 }

@@ -51,7 +51,7 @@ fn Game.play_day(edit self, edit rng: random.Rng, edit minds: model.Minds) {
   @go_on_stage()
   while @screen is :stage(_) { @continue_show() }
   :review(evening) = @screen else panic("the review follows the show")
-  minds.expect_show(evening, notes.today.talk, notes.seating, notes.routine.jokes)
+  minds.expect_show(evening, notes.today.talk, notes.seating, notes.act.jokes)
   reader.expect_traced(evening)
 }
 
@@ -66,12 +66,12 @@ test "a whole game, played at random, agrees with the plain version of the rules
   set_time_limit(120s)
   var state = Game.new(number), rng = random.new(whims), minds = model.Minds.new()
   state.play_day(edit rng, edit minds)
-  performed = copy state.routine.jokes
+  performed = copy state.act.jokes
   state.stay()
   expect state.cursor == 0 and state.setup is none
   minds.expect_morning(state.today.talk)
   state.play_day(edit rng, edit minds)
-  for joke in state.routine.jokes {
+  for joke in state.act.jokes {
     expect not performed.any(other => other.has(joke.setup) and other.has(joke.punchline))
   }
 

@@ -106,12 +106,12 @@ pub fn Player.draft_any(self, edit rng: random.Rng) -> Text {
 
 pub fn Player.write_any_act(edit self, edit rng: random.Rng) {
   _ = @press(if @state.today.is_over() { "\r" } else { go_backstage })
-  while @state.routine.jokes.size < 5 { _ = @press("{@draft_any(edit rng)}\r") }
+  while @state.act.jokes.size < 5 { _ = @press("{@draft_any(edit rng)}\r") }
 }
 
 // Presses Space through the rest of the show, and returns the paper. A joke has up to three beats.
 pub fn Player.finish_show(edit self) -> Text {
-  for _ in 0..3 * @state.routine.jokes.size { _ = @press(" ") }
+  for _ in 0..3 * @state.act.jokes.size { _ = @press(" ") }
   expect @state.screen is :review(_)
   @press("")
 }

@@ -126,10 +126,10 @@ pub fn go_betweens(evening: Show, at: Size) -> List<GoBetween> {
   }
 
   // Each account is that person's own.
-  claim every teller in result {
-    every half in teller.origins {
-      evening.talk.knows(teller.person, half.story)
-        and half == origin(evening.talk, teller.person, half.story)
+  claim every go_between in result {
+    every half in go_between.origins {
+      evening.talk.knows(go_between.person, half.story)
+        and half == origin(evening.talk, go_between.person, half.story)
     }
   }
 
@@ -148,8 +148,9 @@ pub fn go_betweens(evening: Show, at: Size) -> List<GoBetween> {
     every earlier in 0..later { result[earlier].person != result[later].person }
   }
 
-  claim every teller in result {
-    not has_laughed(evening.receptions[at], teller.person) and has_no_repeats(teller.origins)
+  claim every go_between in result {
+    not has_laughed(evening.receptions[at], go_between.person)
+      and has_no_repeats(go_between.origins)
   }
 
   (talk, reception) = (evening.talk, evening.receptions[at])
@@ -158,11 +159,11 @@ pub fn go_betweens(evening: Show, at: Size) -> List<GoBetween> {
   with_setup = talk.carriers(laughers, setup)
   with_punchline = talk.carriers(laughers, punchline)
 
-  var tellers = List<GoBetween>()
+  var found = List<GoBetween>()
   for done, person in people.everyone {
-    invariant every teller in tellers { people.everyone[..done].has(teller.person) }
+    invariant every go_between in found { people.everyone[..done].has(go_between.person) }
     invariant every one: Person, story: Story {
-      lists(tellers, one, story)
+      lists(found, one, story)
         == (people.everyone[..done].has(one)
           and not has_laughed(reception, one)
           and (story == setup and with_setup.has(one)
@@ -173,39 +174,39 @@ pub fn go_betweens(evening: Show, at: Size) -> List<GoBetween> {
     var origins = List<Origin>()
     if with_setup.has(person) { origins.push(origin(talk, person, setup)) }
     if with_punchline.has(person) { origins.push(origin(talk, person, punchline)) }
-    if not origins.is_empty() { tellers.push(GoBetween { person, origins }) }
+    if not origins.is_empty() { found.push(GoBetween { person, origins }) }
   }
 
   prove every one: Person { people.everyone.has(one) }
   prove every one: Person { laughers.has(one) == has_laughed(reception, one) }
   prove every one: Person, story: Story {
-    has_account(reception, tellers, one, story)
+    has_account(reception, found, one, story)
       == (story == setup and with_setup.has(one) or story == punchline and with_punchline.has(one))
   }
 
-  prove every teller in tellers {
-    every half in teller.origins { lists(tellers, teller.person, half.story) }
+  prove every go_between in found {
+    every half in go_between.origins { lists(found, go_between.person, half.story) }
   }
 
-  prove every one in with_setup { has_account(reception, tellers, one, setup) }
-  prove every one in with_punchline { has_account(reception, tellers, one, punchline) }
+  prove every one in with_setup { has_account(reception, found, one, setup) }
+  prove every one in with_punchline { has_account(reception, found, one, punchline) }
 
-  tellers
+  found
 }
 
 // Says that this person's step for this story is under the joke, as a laugher's or a go-between's.
 spec fn has_account(
   reception: Reception,
-  tellers: [GoBetween],
+  found: [GoBetween],
   person: Person,
   story: Story,
 ) -> Bool {
-  has_laughed(reception, person) and reception.joke.has(story) or lists(tellers, person, story)
+  has_laughed(reception, person) and reception.joke.has(story) or lists(found, person, story)
 }
 
-spec fn lists(tellers: [GoBetween], person: Person, story: Story) -> Bool {
-  any teller in tellers {
-    teller.person == person and any half in teller.origins { half.story == story }
+spec fn lists(found: [GoBetween], person: Person, story: Story) -> Bool {
+  any go_between in found {
+    go_between.person == person and any half in go_between.origins { half.story == story }
   }
 }
 

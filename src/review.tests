@@ -51,12 +51,12 @@ test "tellers who didn't laugh are go-betweens, for just the halves that they go
   var evening = Show.new(talk, Seating.new())
   evening.perform(Joke { setup: :swan, punchline: :wig })
 
-  tellers = go_betweens(evening, 0)
-  expect tellers.map(each => each.summary())
+  listed = go_betweens(evening, 0)
+  expect listed.map(each => each.summary())
     == ["Dot helped spread the word.", "Len helped spread the word.", "You helped spread the word."]
-  expect tellers.map(each => each.origins.map(half => half.story))
+  expect listed.map(each => each.origins.map(half => half.story))
     == [[:wig], [:swan], [:swan, :wig]]
-  expect tellers[1].origins[0].account == "saw it at the pond (12:00pm)"
+  expect listed[1].origins[0].account == "saw it at the pond (12:00pm)"
 }
 
 test "a joke that nobody laughs at has no go-betweens" {

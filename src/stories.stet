@@ -31,7 +31,7 @@ pub table Story | title: Str         | victim: Resident | place: Place | theme: 
   doorway       | "Len's tall tale"  | :len             | :tavern      | :stuck
 }
 
-pub table account(story: Story) -> Str {
+pub table what_happened(story: Story) -> Str {
   :wedding_cake => "Agnes sat down for a rest, on the wedding cake."
   :postbox      => "Agnes thought better of a letter, and got her arm stuck in the postbox."
   :barrel       => "Bert tapped a barrel, and took nine gallons of bitter in the face."

@@ -110,7 +110,7 @@ fn progress(state: Game) -> Text {
 
   if state.screen is :review(_) { return "day {state.number}" }
   collected = state.stories().size.with_noun("story", "stories")
-  "{collected} · {state.routine.jokes.size} of {act.max_jokes} jokes · show at {clock.format(clock.showtime)}"
+  "{collected} · {state.act.jokes.size} of {act.max_jokes} jokes · show at {clock.format(clock.showtime)}"
 }
 
 fn status_line(state: Game, keys: KeyGuide) {

@@ -30,7 +30,7 @@ pub fn draw(edit state: Game) {
 
   ui.label(legend(state), style: palette.muted)
   ui.label(
-    if state.selected() is some(story) { stories.account(story) } else { "No stories yet." },
+    if state.selected() is some(story) { stories.what_happened(story) } else { "No stories yet." },
     style: palette.notable,
   )
   ui.separator()
@@ -41,8 +41,8 @@ pub fn handle_keys(edit state: Game) -> KeyGuide {
   if ui.is_pressed(:enter) { state.pick_selected() }
   if ui.is_pressed(:char('s')) { state.request_show() }
   if ui.is_pressed(:escape) or ui.is_pressed(:char('n')) { state.leave_notebook() }
-  for at in 0..state.routine.jokes.size {
-    if ui.is_pressed(:char(Char("12345"[at]))) { state.routine.remove(at) }
+  for at in 0..state.act.jokes.size {
+    if ui.is_pressed(:char(Char("12345"[at]))) { state.act.remove(at) }
   }
 
   if state.setup is none {
@@ -134,7 +134,7 @@ fn seat_notes(state: Game) -> List<Run> {
   }
 
   joke = Joke { setup, punchline: story }
-  outlooks = forecast.outlooks(talk, state.seating, state.routine.jokes, joke)
+  outlooks = forecast.outlooks(talk, state.seating, state.act.jokes, joke)
   outlooks.map(outlook => Run { text: outlook.name, style: outlook_style(outlook) })
 }
 
@@ -147,14 +147,14 @@ table outlook_style(outlook: Outlook) -> Style {
 
 fn running_order(state: Game) {
   ui.label("Your act", style: palette.heading)
-  for at, joke in state.routine.jokes {
+  for at, joke in state.act.jokes {
     bonus = if joke.is_neat() { " (shared theme: {joke.setup.theme.name})" } else { "" }
     callback = if joke.is_callback(state.today.talk) { " (callback)" } else { "" }
     ui.label("{at + 1}. {joke.title()}{bonus}{callback}")
   }
 
-  if state.routine.jokes.size < act.max_jokes {
+  if state.act.jokes.size < act.max_jokes {
     draft = if state.setup is some(setup) { "{setup.title} + …" } else { "…" }
-    ui.label("{state.routine.jokes.size + 1}. {draft}", style: palette.muted)
+    ui.label("{state.act.jokes.size + 1}. {draft}", style: palette.muted)
   }
 }

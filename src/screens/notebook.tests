@@ -25,7 +25,7 @@ fn Player.expect_exact_forecast(edit self, edit rng: random.Rng) {
   at = rng.below(5)
   for size in reverse at..5 { _ = @press("{1 + rng.below(size + 1)}") }
   var notes = ""
-  while @state.routine.jokes.size == at {
+  while @state.act.jokes.size == at {
     notes = @press(@draft_any(edit rng))
     _ = @press("\r")
   }
@@ -104,7 +104,7 @@ test "each of 24 stories can be read in the notebook, with the headings and the 
     counts = player.expected_counts(story)
     row = player.chosen_row(listed_title(story))
     expect cell_under(notes.lines()[1], "A B C D E F G H I J K L", row, 23) == counts.join(" ")
-    expect notes.contains(stories.account(story)) and notes.contains("* is yesterday's.")
+    expect notes.contains(stories.what_happened(story)) and notes.contains("* is yesterday's.")
     expect jokes_on(notes) == act_lines
     _ = player.press(down)
   }
@@ -130,9 +130,9 @@ test "a number drops that joke, and no other" {
   }
 
   at = each(0..5)
-  written = copy player.state.routine.jokes
+  written = copy player.state.act.jokes
   _ = player.press("{at + 1}")
-  expect player.state.routine.jokes == written.filter(joke => joke != written[at])
+  expect player.state.act.jokes == written.filter(joke => joke != written[at])
 }
 
 test "Esc abandons a half-written joke, and changes nothing else" {

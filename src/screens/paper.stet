@@ -33,7 +33,10 @@ pub fn draw(evening: Show, last_night_points: Int?) {
 
       unamused = mentions.filter(each => each.origins.is_empty()).map(each => each.summary)
       if not unamused.is_empty() { ui.text(unamused.join(" "), style: palette.muted) }
-      for teller in review.go_betweens(evening, at) { paragraph(teller.summary(), teller.origins) }
+      for go_between in review.go_betweens(evening, at) {
+        paragraph(go_between.summary(), go_between.origins)
+      }
+
       ui.label("")
     }
   })
@@ -43,10 +46,10 @@ pub fn handle_keys(edit state: Game) -> KeyGuide {
   var keys: KeyGuide = [("↑↓", "scroll"), ("PgUp/PgDn", "turn the page")]
   if state.can_stay() {
     keys.push(("s", "stay another day"))
-    if ui.is_pressed(:char('s')) { state.question = :stay }
+    if ui.is_pressed(:char('s')) { state.question = :second_day }
   }
 
-  if ui.is_pressed(:char('p')) { state.question = :new_day }
+  if ui.is_pressed(:char('p')) { state.question = :new_game }
   keys + [("p", "play again"), ("q", "quit")]
 }
 

@@ -101,9 +101,9 @@ test "the paper prints each account in full, under its own laugher and joke" {
       for origin in mention.origins { expected.add("{origin.story.title} {origin.account} ") }
     }
 
-    for teller in review.go_betweens(evening, at) {
-      expected.add("{teller.summary()} ")
-      for origin in teller.origins { expected.add("{origin.story.title} {origin.account} ") }
+    for go_between in review.go_betweens(evening, at) {
+      expected.add("{go_between.summary()} ")
+      for origin in go_between.origins { expected.add("{origin.story.title} {origin.account} ") }
     }
   }
 

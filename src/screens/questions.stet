@@ -7,11 +7,11 @@ import ./palette
 pub const keys: KeyGuide = [("y", "yes"), ("n", "no")]
 
 table wording(question: Question) -> (Str, Str) {
-  :quit      => ("Leave the village?", "The game isn't saved.")
-  :skip_day  => ("Wait backstage until seven?", "The village will carry on without you.")
-  :short_act => ("Go on with a short act?", "There's room for more jokes.")
-  :stay      => ("Stay for a second day?", "The village will remember everything.")
-  :new_day   => ("Start another day?", "This review will be thrown away.")
+  :quit           => ("Leave the village?", "The game isn't saved.")
+  :wait_backstage => ("Wait backstage until seven?", "The village will carry on without you.")
+  :short_act      => ("Go on with a short act?", "There's room for more jokes.")
+  :second_day     => ("Stay for a second day?", "The village will remember everything.")
+  :new_game       => ("Start another day?", "This review will be thrown away.")
 }
 
 pub fn ask(edit state: Game, question: Question) {
@@ -24,10 +24,10 @@ pub fn ask(edit state: Game, question: Question) {
       state.question = none
       match question {
         :quit => ui.quit()
-        :skip_day => state.go_backstage()
+        :wait_backstage => state.go_backstage()
         :short_act => state.go_on_stage()
-        :stay => state.stay()
-        :new_day => state = Game.new(state.number +% 1)
+        :second_day => state.stay()
+        :new_game => state = Game.new(state.number +% 1)
       }
     }
   })
