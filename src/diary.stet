@@ -44,7 +44,8 @@ fn narrate(earlier: [Event], event: Event) -> (Tone, Text)? {
 // Warns of anyone who has now had enough of the story.
 fn response(earlier: [Event], event: Event) -> Text {
   weary = event.audience.filter(person => {
-    earlier.count(other => other.is_hearing(person, event.story)) + 1 >= show.too_often
+    hearings = earlier.count(other => other.is_hearing(person, event.story))
+    show.is_next_hearing_too_many(hearings)
   })
 
   if weary.is_empty() { "" } else { " {names(weary)} can't stand it any more." }

@@ -10,6 +10,9 @@ import ./village { Place }
 // After this many hearings, a resident is sick of a story.
 pub const too_often = 3
 
+// Says whether someone who has heard a story this often will be sick of it after one more hearing.
+pub fn is_next_hearing_too_many(hearings: Size) -> Bool { hearings + 1 >= too_often }
+
 const stage = Place.hall.spots()[0]
 
 pub type Reaction = laughs_first | laughs_late | puzzled | groans(story: Story, hearings: Size)
@@ -53,11 +56,6 @@ pub fn Reception.points(self) -> Int {
       - @reactions.count(reaction => reaction is :groans(_, _)) * 2
 
   @reactions.sum(reaction => points_for(reaction, @joke.is_neat(), @is_callback))
-}
-
-// `with_noun` would say "-1 points".
-pub fn format_points(points: Int) -> Text {
-  if points == -1 { "-1 point" } else { points.with_noun("point") }
 }
 
 pub type Show {

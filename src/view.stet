@@ -13,6 +13,7 @@ import ./screens/palette
 import ./screens/paper
 import ./screens/questions
 import ./screens/stage
+import ./screens/telling
 import ./village
 
 const min_columns = 80
@@ -65,7 +66,7 @@ fn current_screen(edit state: Game) -> KeyGuide {
     }
     :telling => {
       daytime.draw(state)
-      daytime.telling_dialog(edit state)
+      telling.dialog(edit state)
     }
     :notebook => {
       notebook.draw(edit state)

@@ -1,26 +1,19 @@
 // The screen for the day in the village: the map, what's going on around the comic, and the diary.
 import extra/term_ui as ui
-import extra/tui { Key, Run, Style }
+import extra/tui { Key, Run }
 import /src/clock
 import /src/day { Day }
 import /src/diary
 import /src/game { Game }
 import /src/gossip
-import /src/people { Resident }
-import /src/show
-import /src/stories { Story }
 import /src/village { Direction, Place }
 import ./key_guide { KeyGuide }
 import ./map
-import ./notebook
 import ./palette
 
 const pace_time = 45ms
 const waiting_minutes = 5
 const hunches_shown = 3
-
-// Beyond this, the list of stories to tell scrolls under its headings.
-const stories_shown = 12
 
 const arrival = "You step off the bus without a single joke. Luckily, this village is an accident "
   + "waiting to happen. When a sign turns red, press its number to hurry there."
@@ -123,56 +116,4 @@ fn diary_lines(today: Day, opening: Str) {
       ui.text(entry.text, style: style, width: :fill)
     })
   })
-}
-
-const telling_columns = [
-  ui.TableColumn { title: "Story", width: :fixed(17) },
-  ui.TableColumn { title: "New to" },
-  ui.TableColumn { title: "Old news to" },
-  ui.TableColumn { title: "Too much for" },
-]
-
-pub fn telling_dialog(edit state: Game) -> KeyGuide {
-  known = state.stories()
-  ui.dialog("tell", "Tell which story?", width: :fixed(66), () => {
-    state.cursor = ui.table_list(
-      "stories",
-      telling_columns,
-      known.size,
-      state.cursor,
-      height: :fixed(min(known.size, stories_shown) + 1),
-      (row, column) => telling_cell(state, known[row], column),
-    )
-
-    if state.is_second_day() { ui.label(notebook.age_legend, style: palette.muted) }
-    if ui.is_pressed(:enter) { state.tell_selected() }
-    if ui.is_pressed(:escape) { state.screen = :village }
-  })
-
-  [("↑↓", "choose"), ("Enter", "tell everyone within earshot"), ("Esc", "never mind")]
-}
-
-// What one more telling would do to a listener. These are in the order of the dialog's columns.
-table Effect | style: Style {
-  teaches    | palette.good
-  repeats    | palette.notable
-  wearies    | palette.bad
-}
-
-fn effect(today: Day, story: Story, listener: Resident) -> Effect {
-  if not today.talk.knows(:resident(listener), story) { return :teaches }
-  hearings = today.talk.hearings(:resident(listener), story) + 1
-  if hearings < show.too_often { :repeats } else { :wearies }
-}
-
-fn telling_cell(state: Game, story: Story, column: Size) {
-  today = state.today
-  if column == 0 and state.is_second_day() {
-    return ui.label(notebook.marked_title(today.talk, story))
-  }
-
-  if column == 0 { return ui.label(story.title) }
-  shown = Effect.all[column - 1]
-  listeners = today.company().filter(listener => effect(today, story, listener) == shown)
-  ui.label(listeners.map(listener => listener.initial()).join(""), style: shown.style)
 }

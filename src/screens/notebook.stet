@@ -10,6 +10,7 @@ import /src/show
 import /src/stories { Story }
 import ./key_guide { KeyGuide }
 import ./palette
+import ./wording
 
 const title_width = 19
 const theme_width = 8
@@ -61,23 +62,16 @@ pub fn handle_keys(edit state: Game) -> KeyGuide {
 fn legend(state: Game) -> Text {
   counts = "0 only saw it, · doesn't know it, {show.too_often}+ is sick of it."
   if state.is_second_day() {
-    "Hearings: {counts} {age_legend}"
+    "Hearings: {counts} {wording.age_legend}"
   } else {
     "A number counts hearings. {counts}"
   }
 }
 
-pub const age_legend = "* is yesterday's."
-
-// The mark is a character and not a style, so that it shows without color.
-pub fn marked_title(talk: Hearsay, story: Story) -> Text {
-  "{if talk.happened_yesterday(story) { "*" } else { " " }}{story.title}"
-}
-
 fn story_row(state: Game, story: Story) {
   mark = if state.setup == story { "▸" } else { " " }
   var runs: List<Run> = [
-    Run { text: "{mark}{marked_title(state.today.talk, story).pad_end(title_width - 1)}" },
+    Run { text: "{mark}{wording.marked_title(state.today.talk, story).pad_end(title_width - 1)}" },
     Run {
       text: story.theme.name.pad_end(theme_width),
       style: if state.setup?.theme == story.theme { palette.notable } else { palette.muted },

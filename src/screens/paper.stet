@@ -6,6 +6,7 @@ import /src/show { Show }
 import /src/village
 import ./key_guide { KeyGuide }
 import ./palette
+import ./wording
 
 const scroll_name = "review"
 
@@ -23,7 +24,7 @@ pub fn draw(evening: Show, last_night_points: Int?) {
   ui.scroll(scroll_name, () => {
     if evening.receptions.is_empty() { ui.text("The comic told no jokes. The raffle began early.") }
     for at, reception in evening.receptions {
-      points = show.format_points(reception.points())
+      points = wording.format_points(reception.points())
       callback = if reception.is_callback { " (callback)" } else { "" }
       ui.label("{at + 1}. {reception.joke.title()} ({points}){callback}", style: palette.heading)
       mentions = review.mentions(evening, at)
@@ -60,7 +61,7 @@ pub fn keep_place() {
 }
 
 fn score(points: Int, last_night_points: Int?) -> Text {
-  tonight = show.format_points(points)
+  tonight = wording.format_points(points)
   earlier = last_night_points else return tonight
   "{tonight} tonight · {earlier} last night · {points + earlier} in all"
 }

@@ -7,6 +7,7 @@ import /src/people { Resident }
 import /src/performance { Performance }
 import /src/show { Reaction, Reception }
 import ./palette
+import ./wording
 
 const seat_width = 18
 const seat_height = 4
@@ -104,5 +105,5 @@ fn commentary(live: Performance, reception: Reception) {
   groans = reception.reactions.count(reaction => reaction is :groans(_, _))
   ui.label(first_impression(first), align: :center)
   ui.label("{first} laughed at once, {late} after a whisper, and {groans} groaned.", align: :center)
-  ui.label(show.format_points(reception.points()), style: palette.strong, align: :center)
+  ui.label(wording.format_points(reception.points()), style: palette.strong, align: :center)
 }
