@@ -7,14 +7,26 @@ import /src/village { Place, Spot, Terrain }
 
 const columns = village.width * 2
 
-// This is cream. A terminal with 16 colors would show a brown as red, which means trouble.
-const quiet_sign_color = 187
-
 // A quotation mark follows someone for this long after they tell a story.
 const chatter_minutes = 6
 
-// With 16 colors, the lit area is yellow and the rest is black, so no mark can be a shade that
-// becomes one of those, as olive does. Nor can it be brown or pink, which become red.
+// From here to the end of `look` are all of the map's colors, which are numbers from the palette of
+// 256. A terminal with 16 colors shows the nearest that it has, and that rules out some shades:
+// - The lit area becomes yellow and the rest becomes black, so no ground or person can be a shade
+//   that becomes one of those, as olive does.
+// - Red means trouble, so nothing but a troubled sign can be a shade that becomes red, as brown and
+//   pink do.
+const lit_background = Color.numbered(58)             // olive
+const unlit_background = Color.numbered(234)          // nearly black
+const resident_color = Color.numbered(231)            // white
+const comic_color = Color.numbered(226)               // bright yellow
+const quiet_sign_color = Color.numbered(16)           // black
+const quiet_sign_background = Color.numbered(187)     // cream
+const troubled_sign_color = Color.numbered(231)       // white
+const troubled_sign_background = Color.numbered(160)  // red
+
+// Each kind of ground has a mark, and that mark's color. Grass and floor are blank, so their colors
+// never show, and are here only because every row needs one.
 table look(terrain: Terrain) -> (Str, u8) {
   :grass   => ("  ", 65)
   :flowers => ("*,", 176)
@@ -43,7 +55,7 @@ pub fn draw(today: Day) {
 
 // Whatever the comic can see and hear is lit.
 fn put(edit frame: Frame, today: Day, spot: Spot, text: Str, style: Style) {
-  background: Color = :numbered(if today.is_near(:comic, spot) { 58 } else { 234 })
+  background = if today.is_near(:comic, spot) { lit_background } else { unlit_background }
   frame.put(spot.x * 2, spot.y, text, Style { ..style, background })
 }
 
@@ -58,9 +70,9 @@ fn draw_sign(edit frame: Frame, today: Day, place: Place) {
   sign = "{key(place)} {first_word}"
   row = if place.top > village.height / 2 { place.top + place.rows } else { place.top - 1 }
   style = if today.hunches().any(hunch => hunch.story.place == place) {
-    Style { color: :numbered(231), background: :numbered(160), bold: true }
+    Style { color: troubled_sign_color, background: troubled_sign_background, bold: true }
   } else {
-    Style { color: :numbered(16), background: :numbered(quiet_sign_color) }
+    Style { color: quiet_sign_color, background: quiet_sign_background }
   }
 
   frame.put(place.left * 2 + place.columns - sign.size / 2, row, sign, style)
@@ -82,10 +94,10 @@ fn draw_people(edit frame: Frame, today: Day) {
   }
 
   for spot, text in marks {
-    put(edit frame, today, spot, text.first_bytes(2), Style { color: :numbered(231), bold: true })
+    put(edit frame, today, spot, text.first_bytes(2), Style { color: resident_color, bold: true })
   }
 
   if today.comic is some(spot) {
-    put(edit frame, today, spot, "@", Style { color: :numbered(226), bold: true })
+    put(edit frame, today, spot, "@", Style { color: comic_color, bold: true })
   }
 }

@@ -115,22 +115,22 @@ test "on any color terminal, a sign is red just when a mishap is coming there" (
 
 test "with 16 colors, the lit lane and crops show, and only a troubled sign is red" {
   var player = Player.new(7)
-  lit_background = shown_as(lit, :ansi16)
+  lit_as_shown = shown_as(lit, :ansi16)
   morning = map_cells(player.render(), :ansi16)
-  seen = morning.filter(cell => cell.shows() and cell.style.background == lit_background)
+  seen = morning.filter(cell => cell.shows() and cell.style.background == lit_as_shown)
   expect marks_of(seen).contains("░░░░░░@░░░░░░░")
   expect marks_of(morning.filter(cell => cell.has_red())) == ""
 
   expect player.play("7").contains("9:11am")
   farm = map_cells(player.render(), :ansi16)
-  crops = farm.filter(cell => cell.mark == 'v' and cell.style.background == lit_background)
+  crops = farm.filter(cell => cell.mark == 'v' and cell.style.background == lit_as_shown)
   expect not crops.is_empty() and crops.all(cell => cell.shows())
   expect marks_of(farm.filter(cell => cell.has_red())) == "6 green"
 }
 
 test "on any color terminal, every mark on the map shows, and only a troubled sign is red" {
   support = each(ColorSupport.ansi16, ColorSupport.ansi256, ColorSupport.true_color)
-  (all_signs, lit_background) = (signs(), shown_as(lit, support))
+  (all_signs, lit_as_shown) = (signs(), shown_as(lit, support))
   var player = Player.new(7), rng = random.new(7)
   var lit_marks = Set<Char>(), unlit_marks = Set<Char>()
 
@@ -145,7 +145,7 @@ test "on any color terminal, every mark on the map shows, and only a troubled si
     expect cells.filter(cell => cell.has_red() and not troubled.any(sign => sign.covers(cell)))
       == []
     for cell in cells {
-      edit marks = if cell.style.background == lit_background { lit_marks } else { unlit_marks }
+      edit marks = if cell.style.background == lit_as_shown { lit_marks } else { unlit_marks }
       marks.add(cell.mark)
     }
   }
