@@ -82,15 +82,6 @@ pub type Show {
   claim @endings.size == @receptions.size
   claim every at in 0..@receptions.size { @receptions[at].laughers_knew_by(@talk, @endings[at]) }
 
-pub spec fn Reception.laughers_knew_by(self, talk: Hearsay, count: Int) -> Bool {
-  every resident: Resident {
-    if @of(resident).is_laugh() {
-      talk.knew_by(count, :resident(resident), @joke.setup)
-        and talk.knew_by(count, :resident(resident), @joke.punchline)
-    }
-  }
-}
-
 pub fn Show.new(take talk: Hearsay, take seating: Seating) -> Show { Show { talk, seating } }
 
 pub fn Show.points(self) -> Int { @receptions.sum(reception => reception.points()) }
@@ -104,6 +95,190 @@ pub fn Show.perform(edit self, joke: Joke) {
   reception = deliver(edit @talk, @seating, joke)
   @receptions.push(reception)
   @endings = proof_only(@endings + [@talk.events.size])
+}
+
+fn deliver(edit talk: Hearsay, seating: Seating, joke: Joke) -> Reception {
+  require joke.setup != joke.punchline
+
+  claim result.joke == joke and result.is_callback == spans_both_days(old talk, joke)
+  claim (old talk).events.is_prefix_of(talk.events) and talk.dawn == (old talk).dawn
+  claim result.has_right_reactions(old talk, talk)
+  claim result.has_right_whisperers(seating)
+  claim result.has_needed_whispers(old talk)
+  claim explains_by_halves(result.whispers, joke, talk)
+  claim records_only(result.whispers, old talk, talk)
+  claim result.teaches_only_by_whispers(old talk, talk)
+  claim result.is_one_hearing(old talk, talk)
+  claim leaves_comic_alone(old talk, talk)
+
+  is_callback = joke.is_callback(talk)
+  at_first = first_reactions(talk, joke)
+  allude_to(edit talk, joke.setup)
+  allude_to(edit talk, joke.punchline)
+
+  // Without this, the claim on the counts needs a long search.
+  prove every resident: Resident, story: Story {
+    person = Person.resident(resident)
+    is_heard = joke.has(story) and (old talk).knows(person, story)
+    talk.knows(person, story) == (old talk).knows(person, story)
+      and talk.hearings(person, story)
+        == (old talk).hearings(person, story) + if is_heard { 1 } else { 0 }
+  }
+
+  whispers = whisper_around(edit talk, joke, whispering_pairs(seating, at_first))
+
+  // Without this, the claim on who is whispered to needs a long search.
+  prove every whisper in whispers {
+    is_whispered(whispers, whisper.listener, whisper.story)
+      and not (old talk).knows(:resident(whisper.listener), whisper.story)
+      and at_first[Int(whisper.listener)] is :puzzled
+  }
+
+  Reception { joke, is_callback, reactions: final_reactions(talk, joke, at_first), whispers }
+}
+
+fn first_reactions(talk: Hearsay, joke: Joke) -> List<Reaction> {
+  claim result.size == Resident.all.size
+  claim every resident: Resident {
+    result[Int(resident)] == first_reaction(talk, joke, resident)
+  }
+
+  Resident.all.map(resident => first_reaction(talk, joke, resident))
+}
+
+fn final_reactions(talk: Hearsay, joke: Joke, at_first: [Reaction]) -> List<Reaction> {
+  require at_first.size == Resident.all.size
+
+  claim result.size == Resident.all.size
+  claim every resident: Resident {
+    reaction = at_first[Int(resident)]
+    is_late = reaction is :puzzled and joke.is_clear_to(talk, :resident(resident))
+    result[Int(resident)] == if is_late { :laughs_late } else { reaction }
+  }
+
+  Resident.all.map(resident => {
+    reaction = at_first[Int(resident)]
+    if reaction is :puzzled and joke.is_clear_to(talk, :resident(resident)) {
+      :laughs_late
+    } else {
+      reaction
+    }
+  })
+}
+
+// Returns how this resident takes a joke before anyone has whispered.
+pub fn first_reaction(talk: Hearsay, joke: Joke, resident: Resident) -> Reaction {
+  for story in joke.halves() {
+    hearings = talk.hearings(:resident(resident), story)
+    if hearings >= too_often { return :groans(story, hearings) }
+  }
+
+  if joke.is_clear_to(talk, :resident(resident)) { :laughs_first } else { :puzzled }
+}
+
+fn in_the_hall(story: Story, source: Source, take audience: List<Person>) -> Event {
+  Event { story, source, audience, time: clock.showtime, spot: stage }
+}
+
+// An allusion is lost on those who don't know the story.
+fn allude_to(edit talk: Hearsay, story: Story) {
+  claim (old talk).events.is_prefix_of(talk.events)
+  claim leaves_comic_alone(old talk, talk)
+  claim every at in (old talk).events.size..talk.events.size { talk.events[at].source is :joke }
+  claim every person: Person, other: Story {
+    talk.knows(person, other) == (old talk).knows(person, other)
+  }
+
+  claim every resident: Resident, other: Story {
+    person = Person.resident(resident)
+    is_heard = other == story and talk.knows(person, story)
+    talk.hearings(person, other)
+      == (old talk).hearings(person, other) + if is_heard { 1 } else { 0 }
+  }
+
+  audience = people.everyone.filter(person => person != :comic and talk.knows(person, story))
+  talk.record(in_the_hall(story, :joke, audience))
+}
+
+// Returns each resident who is laughing, paired with each of their neighbors who is puzzled.
+fn whispering_pairs(seating: Seating, reactions: [Reaction]) -> List<(Resident, Resident)> {
+  require reactions.size == Resident.all.size
+
+  claim result.all_distinct(pair => pair)
+  claim every teller: Resident, listener: Resident {
+    result.has((teller, listener))
+      == (reactions[Int(teller)] is :laughs_first
+        and reactions[Int(listener)] is :puzzled
+        and seating.are_neighbors(teller, listener))
+  }
+
+  all_pairs().filter(((teller, listener)) => {
+    reactions[Int(teller)] is :laughs_first
+      and reactions[Int(listener)] is :puzzled
+      and seating.are_neighbors(teller, listener)
+  })
+}
+
+fn all_pairs() -> List<(Resident, Resident)> {
+  claim every a: Resident, b: Resident { result.has((a, b)) }
+  claim result.all_distinct(pair => pair)
+
+  pairs = Resident.all.flat_map(a => Resident.all.map(b => (a, b)))
+  prove every a: Resident, b: Resident {
+    Resident.all[Int(a)] == a and Resident.all[Int(b)] == b and pairs.has((a, b))
+  }
+
+  pairs
+}
+
+// In each pair, the teller has time to explain one half.
+fn whisper_around(edit talk: Hearsay, joke: Joke, pairs: [(Resident, Resident)]) -> List<Whisper> {
+  proved require pairs.all_distinct(pair => pair)
+  proved require every pair in pairs { joke.is_clear_to(talk, :resident(pair.0)) }
+
+  claim every whisper in result {
+    pairs.has((whisper.teller, whisper.listener)) and joke.has(whisper.story)
+  }
+
+  claim every pair in pairs { is_served(talk, joke, result, pair) }
+  claim explains_by_halves(result, joke, talk)
+  claim leaves_comic_alone(old talk, talk)
+  claim only_adds(old talk, talk, result)
+  claim records_only(result, old talk, talk)
+  claim (old talk).events.is_prefix_of(talk.events)
+
+  var whispers = List<Whisper>()
+  for at, (teller, listener) in pairs {
+    invariant every whisper in whispers { pairs[..at].has((whisper.teller, whisper.listener)) }
+
+    // Each pair comes up once, and the setup is explained first.
+    invariant explains_by_halves(whispers, joke, talk)
+    invariant leaves_comic_alone(old talk, talk)
+    invariant only_adds(old talk, talk, whispers)
+
+    story = missing_half(talk, joke, listener) else continue
+    talk.record(in_the_hall(story, :whispered(:resident(teller)), [:resident(listener)]))
+    whispers.push(Whisper { teller, listener, story })
+  }
+
+  whispers
+}
+
+fn missing_half(talk: Hearsay, joke: Joke, resident: Resident) -> Story? {
+  if not talk.knows(:resident(resident), joke.setup) { return joke.setup }
+  if not talk.knows(:resident(resident), joke.punchline) { return joke.punchline }
+  none
+}
+
+// The rest of this file is only for the claims above.
+
+pub spec fn Reception.laughers_knew_by(self, talk: Hearsay, count: Int) -> Bool {
+  every resident: Resident {
+    if @of(resident).is_laugh() {
+      talk.knew_by(count, :resident(resident), @joke.setup)
+        and talk.knew_by(count, :resident(resident), @joke.punchline)
+    }
+  }
 }
 
 // Says that this joke has been performed once, by the rules, and that nothing else has happened.
@@ -231,175 +406,8 @@ spec fn leaves_comic_alone(before: Hearsay, after: Hearsay) -> Bool {
   }
 }
 
-fn deliver(edit talk: Hearsay, seating: Seating, joke: Joke) -> Reception {
-  require joke.setup != joke.punchline
-
-  claim result.joke == joke and result.is_callback == spans_both_days(old talk, joke)
-  claim (old talk).events.is_prefix_of(talk.events) and talk.dawn == (old talk).dawn
-  claim result.has_right_reactions(old talk, talk)
-  claim result.has_right_whisperers(seating)
-  claim result.has_needed_whispers(old talk)
-  claim explains_by_halves(result.whispers, joke, talk)
-  claim records_only(result.whispers, old talk, talk)
-  claim result.teaches_only_by_whispers(old talk, talk)
-  claim result.is_one_hearing(old talk, talk)
-  claim leaves_comic_alone(old talk, talk)
-
-  is_callback = joke.is_callback(talk)
-  at_first = first_reactions(talk, joke)
-  allude_to(edit talk, joke.setup)
-  allude_to(edit talk, joke.punchline)
-
-  // Without this, the claim on the counts needs a long search.
-  prove every resident: Resident, story: Story {
-    person = Person.resident(resident)
-    is_heard = joke.has(story) and (old talk).knows(person, story)
-    talk.knows(person, story) == (old talk).knows(person, story)
-      and talk.hearings(person, story)
-        == (old talk).hearings(person, story) + if is_heard { 1 } else { 0 }
-  }
-
-  whispers = whisper_around(edit talk, joke, whispering_pairs(seating, at_first))
-
-  // Without this, the claim on who is whispered to needs a long search.
-  prove every whisper in whispers {
-    is_whispered(whispers, whisper.listener, whisper.story)
-      and not (old talk).knows(:resident(whisper.listener), whisper.story)
-      and at_first[Int(whisper.listener)] is :puzzled
-  }
-
-  Reception { joke, is_callback, reactions: final_reactions(talk, joke, at_first), whispers }
-}
-
-fn first_reactions(talk: Hearsay, joke: Joke) -> List<Reaction> {
-  claim result.size == Resident.all.size
-  claim every resident: Resident {
-    result[Int(resident)] == first_reaction(talk, joke, resident)
-  }
-
-  Resident.all.map(resident => first_reaction(talk, joke, resident))
-}
-
-fn final_reactions(talk: Hearsay, joke: Joke, at_first: [Reaction]) -> List<Reaction> {
-  require at_first.size == Resident.all.size
-
-  claim result.size == Resident.all.size
-  claim every resident: Resident {
-    reaction = at_first[Int(resident)]
-    is_late = reaction is :puzzled and joke.is_clear_to(talk, :resident(resident))
-    result[Int(resident)] == if is_late { :laughs_late } else { reaction }
-  }
-
-  Resident.all.map(resident => {
-    reaction = at_first[Int(resident)]
-    if reaction is :puzzled and joke.is_clear_to(talk, :resident(resident)) {
-      :laughs_late
-    } else {
-      reaction
-    }
-  })
-}
-
 spec fn is_whispered(whispers: [Whisper], listener: Resident, story: Story) -> Bool {
   whispers.any(whisper => whisper.listener == listener and whisper.story == story)
-}
-
-// Returns how this resident takes a joke before anyone has whispered.
-pub fn first_reaction(talk: Hearsay, joke: Joke, resident: Resident) -> Reaction {
-  for story in joke.halves() {
-    hearings = talk.hearings(:resident(resident), story)
-    if hearings >= too_often { return :groans(story, hearings) }
-  }
-
-  if joke.is_clear_to(talk, :resident(resident)) { :laughs_first } else { :puzzled }
-}
-
-fn in_the_hall(story: Story, source: Source, take audience: List<Person>) -> Event {
-  Event { story, source, audience, time: clock.showtime, spot: stage }
-}
-
-// An allusion is lost on those who don't know the story.
-fn allude_to(edit talk: Hearsay, story: Story) {
-  claim (old talk).events.is_prefix_of(talk.events)
-  claim leaves_comic_alone(old talk, talk)
-  claim every at in (old talk).events.size..talk.events.size { talk.events[at].source is :joke }
-  claim every person: Person, other: Story {
-    talk.knows(person, other) == (old talk).knows(person, other)
-  }
-
-  claim every resident: Resident, other: Story {
-    person = Person.resident(resident)
-    is_heard = other == story and talk.knows(person, story)
-    talk.hearings(person, other)
-      == (old talk).hearings(person, other) + if is_heard { 1 } else { 0 }
-  }
-
-  audience = people.everyone.filter(person => person != :comic and talk.knows(person, story))
-  talk.record(in_the_hall(story, :joke, audience))
-}
-
-// Returns each resident who is laughing, paired with each of their neighbors who is puzzled.
-fn whispering_pairs(seating: Seating, reactions: [Reaction]) -> List<(Resident, Resident)> {
-  require reactions.size == Resident.all.size
-
-  claim result.all_distinct(pair => pair)
-  claim every teller: Resident, listener: Resident {
-    result.has((teller, listener))
-      == (reactions[Int(teller)] is :laughs_first
-        and reactions[Int(listener)] is :puzzled
-        and seating.are_neighbors(teller, listener))
-  }
-
-  all_pairs().filter(((teller, listener)) => {
-    reactions[Int(teller)] is :laughs_first
-      and reactions[Int(listener)] is :puzzled
-      and seating.are_neighbors(teller, listener)
-  })
-}
-
-fn all_pairs() -> List<(Resident, Resident)> {
-  claim every a: Resident, b: Resident { result.has((a, b)) }
-  claim result.all_distinct(pair => pair)
-
-  pairs = Resident.all.flat_map(a => Resident.all.map(b => (a, b)))
-  prove every a: Resident, b: Resident {
-    Resident.all[Int(a)] == a and Resident.all[Int(b)] == b and pairs.has((a, b))
-  }
-
-  pairs
-}
-
-// In each pair, the teller has time to explain one half.
-fn whisper_around(edit talk: Hearsay, joke: Joke, pairs: [(Resident, Resident)]) -> List<Whisper> {
-  proved require pairs.all_distinct(pair => pair)
-  proved require every pair in pairs { joke.is_clear_to(talk, :resident(pair.0)) }
-
-  claim every whisper in result {
-    pairs.has((whisper.teller, whisper.listener)) and joke.has(whisper.story)
-  }
-
-  claim every pair in pairs { is_served(talk, joke, result, pair) }
-  claim explains_by_halves(result, joke, talk)
-  claim leaves_comic_alone(old talk, talk)
-  claim only_adds(old talk, talk, result)
-  claim records_only(result, old talk, talk)
-  claim (old talk).events.is_prefix_of(talk.events)
-
-  var whispers = List<Whisper>()
-  for at, (teller, listener) in pairs {
-    invariant every whisper in whispers { pairs[..at].has((whisper.teller, whisper.listener)) }
-
-    // Each pair comes up once, and the setup is explained first.
-    invariant explains_by_halves(whispers, joke, talk)
-    invariant leaves_comic_alone(old talk, talk)
-    invariant only_adds(old talk, talk, whispers)
-
-    story = missing_half(talk, joke, listener) else continue
-    talk.record(in_the_hall(story, :whispered(:resident(teller)), [:resident(listener)]))
-    whispers.push(Whisper { teller, listener, story })
-  }
-
-  whispers
 }
 
 spec fn is_served(
@@ -425,10 +433,4 @@ spec fn only_adds(before: Hearsay, after: Hearsay, whispers: [Whisper]) -> Bool 
         and after.hearings(person, story) == before.hearings(person, story)
     }
   }
-}
-
-fn missing_half(talk: Hearsay, joke: Joke, resident: Resident) -> Story? {
-  if not talk.knows(:resident(resident), joke.setup) { return joke.setup }
-  if not talk.knows(:resident(resident), joke.punchline) { return joke.punchline }
-  none
 }
