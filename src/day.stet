@@ -200,8 +200,7 @@ pub fn Day.tell(edit self, story: Story) {
   @wait(talk_minutes)
 }
 
-fn Day.listeners(self, teller: Person) -> List<Person> {
-  spot = @position(teller) else panic("nobody tells a story from backstage")
+fn Day.listeners(self, teller: Person, spot: Spot) -> List<Person> {
   @people_near(spot).filter(person => person != teller)
 }
 
@@ -212,8 +211,8 @@ fn Day.speak(edit self, teller: Person, story: Story) {
   claim @is_one_event_after(old self)
   claim @next_event(old self) is some(event) and event.story == story and @is_telling(event, teller)
 
-  audience = @listeners(teller)
   spot = @position(teller) else panic("nobody tells a story from backstage")
+  audience = @listeners(teller, spot)
   @talk.record(Event { story, source: :told(teller), audience, time: @now, spot })
 }
 
@@ -308,7 +307,7 @@ fn Day.chat(edit self, resident: Resident) {
     @stands_still_since(old self)
   }
 
-  topics = gossip.topics(@talk, resident, @listeners(:resident(resident)))
+  topics = gossip.topics(@talk, resident, @listeners(:resident(resident), @spot_of(resident)))
   if @rng.choice(topics) is some(story) { @speak(:resident(resident), story) }
 }
 
