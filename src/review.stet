@@ -14,13 +14,9 @@ pub table stars(points: Int) -> Size {
   else      => 0
 }
 
-// Each star begins at its own score, and a better show never gets fewer.
+// Each star begins at its own score, so a better show never gets fewer.
 claim every points: Int {
   stars(points) == [1, 40, 75, 105, 130].count(edge => points >= edge)
-}
-
-claim every worse: Int, better: Int {
-  if worse <= better { stars(worse) <= stars(better) }
 }
 
 pub table headline(stars: Size) -> Str {

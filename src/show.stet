@@ -68,17 +68,8 @@ pub type Show {
   // Each joke has two different halves.
   claim every reception in @receptions { reception.joke.setup != reception.joke.punchline }
 
-  // Nobody has laughed at a joke without having seen or been told both of its incidents.
-  claim every reception in @receptions {
-    every resident: Resident {
-      if reception.of(resident).is_laugh() {
-        @talk.knows(:resident(resident), reception.joke.setup)
-          and @talk.knows(:resident(resident), reception.joke.punchline)
-      }
-    }
-  }
-
-  // They knew by the end of that joke, and not just from a whisper during a later one.
+  // Nobody has laughed at a joke without having seen or been told both of its incidents. They knew
+  // by the end of that joke, and not just from a whisper during a later one.
   claim @endings.size == @receptions.size
   claim every at in 0..@receptions.size { @receptions[at].laughers_knew_by(@talk, @endings[at]) }
 
