@@ -176,7 +176,11 @@ pub fn Hearsay.carriers(self, persons: [Person], story: Story) -> Set<Person> {
     }
 
     links = @trail(person, story)
+
+    // This puts what `trail` claims in the terms of `got_from`: each person got it from the next.
     prove every i in 1..links.size { @got_from(links[i - 1].person, story, links[i].person) }
+
+    // They got it from nobody else, so adding the whole trail leaves out no teller.
     prove every i in 0..links.size {
       every teller: Person {
         if @got_from(links[i].person, story, teller) {
@@ -186,7 +190,11 @@ pub fn Hearsay.carriers(self, persons: [Person], story: Story) -> Set<Person> {
     }
 
     found.extend(links.map(link => link.person))
+
+    // The whole trail is now in the set, which the next step needs to find each teller's listener.
     prove every i in 0..links.size { found.has(links[i].person) }
+
+    // Everyone after the first told someone in the set, so nobody is there without a reason.
     prove every i in 1..links.size {
       any listener in found { @got_from(listener, story, links[i].person) }
     }

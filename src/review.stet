@@ -173,17 +173,25 @@ pub fn go_betweens(evening: Show, at: Size) -> List<GoBetween> {
     if not origins.is_empty() { found.push(GoBetween { person, origins }) }
   }
 
+  // The loop missed nobody, so its invariants now hold of any person, as the claims need.
   prove every one: Person { people.everyone.has(one) }
+
+  // So the trails start from just those who laughed.
   prove every one: Person { laughers.has(one) == has_laughed(reception, one) }
+
+  // Just the carriers of a half have accounts of it, so the claims on `carriers` apply.
   prove every one: Person, story: Story {
     has_account(reception, found, one, story)
       == (story == setup and with_setup.has(one) or story == punchline and with_punchline.has(one))
   }
 
+  // Each origin is one that `lists` sees, so it's a carrier's, who knows the story.
   prove every go_between in found {
     every half in go_between.origins { lists(found, go_between.person, half.story) }
   }
 
+  // `carriers` gives each teller a listener among the carriers. These two steps give that listener
+  // an account, for the claim that a step is only here because another account names its owner.
   prove every one in with_setup { has_account(reception, found, one, setup) }
   prove every one in with_punchline { has_account(reception, found, one, punchline) }
 
