@@ -31,11 +31,11 @@ None.
 ### The notebook
 - It shows tonight's seats, and every resident's true count for each story that the comic knows. A count of ten or more is a + in the grid, and is given in full on the seating plan.
 - While a joke is being written, each seat says how it would land before its own whispers: laughs, groans, half or blank. That allows for the earlier jokes in the act and their whispers, but not for gossip that's still to come, so at seven it's exact.
-- A pair of stories makes only one joke, in either order. An act may be short, or empty.
+- A joke takes two different stories that the comic knows, and a pair makes only one joke, in either order. An act may be short, or empty.
 
 ### The show
-- Seeing an incident isn't a hearing. A joke is a hearing of each half that the listener already knew, but only hearings from before it starts count toward a groan. It only alludes to its stories, so it teaches them to nobody.
-- A whisper goes one seat, in any of four directions, and explains one half that the listener lacks, the setup first. Groaners get none. Laughers whisper in alphabetical order, so the paper credits the first neighbor who could explain a half.
+- Seeing an incident isn't a hearing. A joke is a hearing of each half that the listener already knew, but only hearings from before it starts count toward a groan. The comic's own counts don't change.
+- Each resident has a seat of their own, and neighbors are one seat apart, in any of four directions. A laugher whispers to each puzzled neighbor one half that they still lack, the setup first. Groaners get no whispers. Laughers whisper in alphabetical order, so the paper credits the first neighbor who could explain a half.
 - A score of 1 or -1 reads "1 point" or "-1 point", and any other has "points".
 
 ### The paper

@@ -114,9 +114,13 @@ test "the paper prints each account in full, under its own laugher and joke" {
   expect rating.count("★") == review.stars(total) and rating.ends_with(" {expected_score(total)}")
 }
 
+// This is the example in README.md, key for key, so change the two together.
 test "the short day's paper gives each laugher just their own steps" {
-  var player = short_day_notes()
-  screen = player.perform()
+  var player = Player.new(7)
+  player.state.shows_help = true
+  expect player.play("\r6      ").contains("Muttering, 9:32am")
+  expect player.play("2     ").contains("Muttering, 10:07am")
+  screen = player.press("n\r{down}\rsysy   ")
   expect screen.contains("★☆☆☆☆  12 points")
   expect screen.lines()[5..12].map(line => line.trim_suffix("┃").trim_end()) == [
     "1. Gus's handcuffs + Clem's bell (12 points)",
