@@ -1,5 +1,4 @@
-// The bottom line's list of the keys that work now. Whatever handles a screen's keys returns its
-// own.
+// The bottom line's list of the keys that work now. Whatever handles a screen's keys returns one.
 import extra/term_ui as ui
 import extra/tui { Run }
 import ./palette

@@ -1,5 +1,4 @@
-// The dialog in which the comic chooses a story to tell, and sees what it would do to each
-// listener.
+// The dialog for choosing a story to tell, which shows what it would do to each listener.
 import extra/term_ui as ui
 import extra/tui { Style }
 import /src/day { Day }
